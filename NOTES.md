@@ -1,0 +1,21 @@
+# Notes
+
+## Open questions
+- **How do compounds get into the collection?** The spec doesn't say. Clients add and remove them over
+  the same connection that they search on, and the server saves them.
+- **Who may change the collection?** The spec names no users, so there's no sign-in. Anyone who can
+  reach the port can add and remove compounds.
+- **What does "contain" mean for aromatic rings, hydrogens, charges and stereochemistry?** Graphs are
+  compared as they're drawn. An aromatic bond matches only an aromatic bond, a hydrogen counts only if
+  it's listed as an atom, and there are no charges or stereocenters. So the tools have to draw
+  compounds and fragments by the same conventions.
+
+## Rules that must always hold
+1. Every hit maps my fragment onto distinct atoms of the compound, with the right elements and bonds.
+2. The quick screen never discards a compound that contains my fragment.
+3. When a search is done, every compound that contains my fragment has been listed, as a hit or, if it
+   was abandoned at the work limit, as unchecked.
+4. No compound appears twice in one search.
+5. I'm never sent more results than I've granted credit for.
+6. A stubborn compound doesn't hold up the easy matches behind it, or anybody's other requests.
+7. A compound that the server said it added is still there after a crash.
