@@ -1,0 +1,36 @@
+// The saved collection of compounds.
+import server/saved_state
+import server/store
+import ./molecule { Molecule }
+
+const max_compounds = 1_000_000
+const max_name_size = 1_000  // Systematic names are long.
+
+pub type Name = Text where is_name(it)
+
+// A name ends a line of the protocol, so it may have spaces inside it.
+fn is_name(text: Str) -> Bool {
+  1 <= text.size <= max_name_size
+    and text.trim() == text
+    and not text.chars.any(char => char.is_unsafe_to_print())
+}
+
+pub type Compounds = store.Table<Name, Frozen<Molecule>>
+pub type Collection { pub readonly compounds: Compounds = store.Table(max_rows: max_compounds) }
+
+pub Collection is store.Tables
+
+pub Collection is saved_state.Stored {
+  // A row's own type holds every rule that there is.
+  fn rules(_before: Collection, _after: Collection, edit _tx: saved_state.Tx) {}
+}
+
+pub const database = saved_state.Database<Collection>.new()
+
+pub type Refusal = name_taken | collection_full
+
+pub fn Collection.add(edit self, name: Name, take compound: Frozen<Molecule>) {
+  if @compounds.has(name) { fail Refusal.name_taken }
+  if @compounds.size() >= max_compounds { fail Refusal.collection_full }
+  @compounds.insert(name, compound)
+}

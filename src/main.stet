@@ -1,0 +1,35 @@
+// fragment-search --listen HOST:PORT [--data DIR]
+//
+// Searches a collection of plant compounds for molecular fragments.
+import cli
+import net
+import system
+import tasks
+import server/listener
+import server/saved_state
+import ./collection { database }
+import ./talk
+
+data Options is cli.Cli {
+  listen: net.Address,  // where clients connect
+  data: cli.File?,      // the folder that holds the collection (data by default)
+}
+
+fn serve(options: Options) {
+  has_listened = listener.serve(
+    options.listen.host,
+    options.listen.port,
+    talk.options,
+    port => Console.line("listening on {options.listen.line_with_port(port)}"),
+    connection => talk.handle_connection(edit connection),
+    talk.send_goodbye,
+  )
+  if not has_listened { tasks.quit(1) }
+}
+
+fn main() {
+  system.private_file_modes()
+  options = cli.read<Options>("fragment-search")
+  data: Path = options.data?.path() else "data"
+  with saved_state.Store = database.open_in(data) { database.upkeep().run(() => serve(options)) }
+}

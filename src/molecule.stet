@@ -1,0 +1,58 @@
+// A graph of atoms and bonds, which may be a whole compound or just a fragment.
+import server/store
+import ./elements { Element }
+
+// These limits are far above what plants make. The last keeps each step of a comparison short.
+pub const max_atoms = 1_000
+pub const max_bonds = 2_000
+pub const max_bonds_per_atom = 16
+
+pub table BondKind | symbol: Str {
+  single           | "-"
+  double           | "="
+  triple           | "#"
+  aromatic         | ":"
+}
+
+// `low` and `high` are positions in the molecule's list of atoms.
+pub data Bond { low: u16, high: u16, kind: BondKind }
+
+// The bonds are sorted by their atoms, so that it's quick to check that no two join the same pair.
+pub type Molecule { pub readonly atoms: List<Element>, pub readonly bonds: List<Bond> }
+  where 1 <= atoms.size <= max_atoms,
+    every bond in bonds { bond.low < bond.high < atoms.size },
+    every i in 1..bonds.size { bonds[i - 1].is_before(bonds[i]) }
+
+pub Molecule is store.Row
+
+// Why some atoms and bonds don't make a molecule.
+pub type Flaw = no_atoms | too_large | no_such_atom | self_bond | repeated_bond | crowded_atom
+
+fn Bond.is_before(self, other: Bond) -> Bool {
+  @low < other.low or (@low == other.low and @high < other.high)
+}
+
+// Returns the bond between two atoms, which may be given in either order.
+pub fn Bond.between(a: Int, b: Int, kind: BondKind) -> Bond {
+  low = u16.of(min(a, b)) else fail Flaw.no_such_atom
+  high = u16.of(max(a, b)) else fail Flaw.no_such_atom
+  Bond { low, high, kind }
+}
+
+pub fn Molecule.new(take atoms: List<Element>, take bonds: List<Bond>) -> Molecule {
+  if atoms.is_empty() { fail Flaw.no_atoms }
+  if atoms.size > max_atoms or bonds.size > max_bonds { fail Flaw.too_large }
+
+  bonds.sort_by(bond => (bond.low, bond.high))
+  var degrees = List.filled(atoms.size, 0)
+  for i, bond in bonds {
+    if bond.high >= atoms.size { fail Flaw.no_such_atom }
+    if bond.low == bond.high { fail Flaw.self_bond }
+    if i > 0 and not bonds[i - 1].is_before(bond) { fail Flaw.repeated_bond }
+    degrees[bond.low] += 1
+    degrees[bond.high] += 1
+  }
+
+  if degrees.any(degree => degree > max_bonds_per_atom) { fail Flaw.crowded_atom }
+  Molecule { atoms, bonds }
+}
