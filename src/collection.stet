@@ -27,10 +27,19 @@ pub Collection is saved_state.Stored {
 
 pub const database = saved_state.Database<Collection>.new()
 
-pub type Refusal = name_taken | collection_full
+pub type Refusal = name_taken | collection_full | no_such_compound
 
 pub fn Collection.add(edit self, name: Name, take compound: Frozen<Molecule>) {
   if @compounds.has(name) { fail Refusal.name_taken }
   if @compounds.size() >= max_compounds { fail Refusal.collection_full }
   @compounds.insert(name, compound)
+}
+
+pub fn Collection.remove(edit self, name: Name) {
+  if not @compounds.has(name) { fail Refusal.no_such_compound }
+  @compounds.remove(name)
+}
+
+pub fn Collection.get(self, name: Name) -> Frozen<Molecule> {
+  @compounds.get(name) else fail Refusal.no_such_compound
 }

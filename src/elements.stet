@@ -20,6 +20,8 @@ pub fn from_symbol(text: Str) -> Element? {
   Element(position + 1)
 }
 
+pub fn symbol(element: Element) -> Str { symbols[element - 1] }
+
 test from_symbol {
   "H"  => 1
   "C"  => 6
@@ -28,4 +30,9 @@ test from_symbol {
   "Og" => 118
   "c"  => none
   ""   => none
+}
+
+test "each element has a symbol of its own" {
+  element = Element(each(1..=118))
+  expect from_symbol(symbol(element)) == element
 }

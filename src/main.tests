@@ -19,6 +19,29 @@ test "a compound that was added survives a power failure" {
     power_loss()
     start([])
     expect send("after", "ADD C ethyl alcohol\n") == "ERR name_taken\n"
+    expect send("after", "GET ethyl alcohol\n") == "OK C,C,O/0-1,1-2\n"
+  })
+}
+
+test "a compound is corrected by removing it and adding it again" {
+  with_server(() => {
+    expect send("a", "ADD C,O/0=1 methanol\nREMOVE methanol\n") == "OK\nOK\n"
+    expect send("a", "GET methanol\n") == "ERR no_such_compound\n"
+    expect send("a", "REMOVE methanol\n") == "ERR no_such_compound\n"
+    expect send("a", "ADD C,O/1-0 methanol\nGET methanol\n") == "OK\nOK C,O/0-1\n"
+  })
+}
+
+// This runs with a crash, a power loss or a bad disk at each write and sync in turn.
+test "whatever fails, a confirmed change is kept, and a refused one isn't" {
+  with_server(() => {
+    expect send("writer", "ADD O water\n") == "OK\n"
+    reply = simulate(() => send("writer", "ADD C,O/0-1 methanol\n"))
+
+    found = send("reader", "GET water\nGET methanol\n")
+    was_saved = found == "OK O\nOK C,O/0-1\n"
+    was_dropped = found == "OK O\nERR no_such_compound\n"
+    expect (was_saved and reply != "ERR not_saved\n") or (was_dropped and reply != "OK\n")
   })
 }
 

@@ -23,3 +23,11 @@ fn parse_bond(word: Str) -> Bond {
 }
 
 fn parse_position(word: Str) -> Int { word.parse_digits(10) else fail Typo.bad_bond }
+
+pub fn write(graph: Molecule) -> Text {
+  atoms = graph.atoms.map(element => elements.symbol(element)).join(",")
+  if graph.bonds.is_empty() { return atoms }
+
+  bonds = graph.bonds.map(bond => "{bond.low}{bond.kind.symbol}{bond.high}").join(",")
+  "{atoms}/{bonds}"
+}

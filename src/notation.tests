@@ -11,6 +11,11 @@ test "a graph is read, with its bonds in any order and direction" {
   expect parse("S").bonds.is_empty()
 }
 
+test "a graph is written as it was read" {
+  text = each("S", "Na,Cl", "N,C,C,Cl,O/0#1,1:2,2-3,2=4")
+  expect write(parse(text)) == text
+}
+
 test "a typo is refused" {
   expect parse(each("", "C,", "Xx", "c", "/0-1")) fails Typo.unknown_element
   expect parse(

@@ -6,7 +6,10 @@ import ./notation
 // This holds an ADD with the largest graph and the longest name.
 pub const max_line_size = 32 << 10
 
-pub type Request = add(name: Name, compound: Frozen<Molecule>)
+pub type Request =
+  | add(name: Name, compound: Frozen<Molecule>)
+  | remove(name: Name)
+  | get(name: Name)
 
 // The client may be speaking some other protocol.
 pub data NotACommand {}
@@ -22,6 +25,8 @@ pub fn parse(line: [u8]) -> Request {
       (graph, name) = first_word(arguments)
       :add(parse_name(name), Frozen.of(notation.parse(graph)))
     }
+    "REMOVE" => :remove(parse_name(arguments))
+    "GET" => :get(parse_name(arguments))
     else => fail NotACommand {}
   }
 }

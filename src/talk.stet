@@ -42,6 +42,11 @@ fn respond(line: [u8]) -> Text {
       database.change(rules.no_caller(), (state, _) => state.add(name, compound))
       "OK"
     }
+    :remove(name) => {
+      database.change(rules.no_caller(), (state, _) => state.remove(name))
+      "OK"
+    }
+    :get(name) => "OK {notation.write(database.state().get(name).value)}"
   }
 }
 
