@@ -56,3 +56,31 @@ pub fn Molecule.new(take atoms: List<Element>, take bonds: List<Bond>) -> Molecu
   if degrees.any(degree => degree > max_bonds_per_atom) { fail Flaw.crowded_atom }
   Molecule { atoms, bonds }
 }
+
+// ## What a match is
+
+pub spec fn Bond.joins(self, a: Int, b: Int) -> Bool {
+  (@low == a and @high == b) or (@low == b and @high == a)
+}
+
+pub spec fn Molecule.has_bond(self, a: Int, b: Int, kind: BondKind) -> Bool {
+  any bond in @bonds { bond.joins(a, b) and bond.kind == kind }
+}
+
+// Whether `atoms`, which has an atom of the compound for each atom of the fragment, maps the
+// fragment onto distinct atoms with the right elements and bonds. The compound may have more bonds
+// among those atoms, so a chain is found in a ring.
+pub spec fn is_match(fragment: Molecule, compound: Molecule, atoms: [Int]) -> Bool {
+  atoms.size == fragment.atoms.size
+    and atoms.all_distinct(atom => atom)
+    and every i, atom in atoms {
+      0 <= atom < compound.atoms.size and compound.atoms[atom] == fragment.atoms[i]
+    }
+    and every bond in fragment.bonds {
+      compound.has_bond(atoms[bond.low], atoms[bond.high], bond.kind)
+    }
+}
+
+pub spec fn Molecule.lacks(self, fragment: Molecule) -> Bool {
+  every atoms: List<Int> { not is_match(fragment, self, atoms) }
+}

@@ -1,0 +1,80 @@
+// Lemmas that say that a compound has at least as many of each thing as a fragment that it
+// contains.
+import ./molecule { Bond, Molecule, is_match }
+
+// If each true item of `few` has a true item of `many` to itself, `many` has at least as many.
+proof fn injection_of_flags(few: [Bool], many: [Bool], image: [Int]) {
+  require image.size == few.size, image.all_distinct(at => at)
+  require every i, at in image { 0 <= at < many.size and (many[at] or not few[i]) }
+  claim few.count(flag => flag) <= many.count(flag => flag)
+  decreases few.size
+
+  if few.size > 0 {
+    last = few.size - 1
+    injection_of_flags(few[..last], many.with_item_at(image[last], false), image[..last])
+  }
+}
+
+pub proof fn has_enough_atoms(fragment: Molecule, compound: Molecule, atoms: [Int], element: Int) {
+  require is_match(fragment, compound, atoms)
+  claim fragment.atoms.count(each => each == element)
+    <= compound.atoms.count(each => each == element)
+
+  injection_of_flags(
+    fragment.atoms.map(each => each == element),
+    compound.atoms.map(each => each == element),
+    atoms,
+  )
+}
+
+pub spec fn lands_on(bond: Bond, target: Bond, atoms: [Int]) -> Bool {
+  bond.low < atoms.size
+    and bond.high < atoms.size
+    and target.joins(atoms[bond.low], atoms[bond.high])
+    and target.kind == bond.kind
+}
+
+proof fn bonds_are_in_order(graph: Molecule, i: Int, j: Int) {
+  require 0 <= i < j < graph.bonds.size
+  claim graph.bonds[i].low < graph.bonds[j].low
+    or (graph.bonds[i].low == graph.bonds[j].low and graph.bonds[i].high < graph.bonds[j].high)
+  decreases j - i
+
+  if i + 1 < j { bonds_are_in_order(graph, i, j - 1) }
+}
+
+pub proof fn has_enough_bonds(
+  fragment: Molecule,
+  compound: Molecule,
+  atoms: [Int],
+  counts_in_fragment: fn(Bond) -> Bool,
+  counts_in_compound: fn(Bond) -> Bool,
+) {
+  require is_match(fragment, compound, atoms)
+  require every bond in fragment.bonds {
+    every target in compound.bonds {
+      if lands_on(bond, target, atoms) and counts_in_fragment(bond) { counts_in_compound(target) }
+    }
+  }
+
+  claim fragment.bonds.count(counts_in_fragment) <= compound.bonds.count(counts_in_compound)
+
+  image = fragment.bonds.map(
+    bond => compound.bonds.find_where(target => lands_on(bond, target, atoms)) else 0
+  )
+  prove every i, at in image {
+    0 <= at < compound.bonds.size and lands_on(fragment.bonds[i], compound.bonds[at], atoms)
+  }
+
+  prove every j in 0..image.size {
+    every i in 0..j { image[i] != image[j] }
+  } by {
+    bonds_are_in_order(fragment, i, j)
+  }
+
+  injection_of_flags(
+    fragment.bonds.map(counts_in_fragment),
+    compound.bonds.map(counts_in_compound),
+    image,
+  )
+}

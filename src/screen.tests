@@ -1,0 +1,15 @@
+import ./notation
+
+fn admits(fragment: Str, compound: Str) -> Bool {
+  Screen(Frozen.of(notation.parse(fragment))).admits(notation.parse(compound))
+}
+
+test admits {
+  "C,O/0=1", "O,C,C/0=1,1-2"           => true
+  "O,C/0=1", "C,C,O/0-1,1=2"           => true
+  "N", "C,C,O/0-1,1=2"                 => false  // There's no nitrogen.
+  "O,O", "C,C,O/0-1,1=2"               => false  // There's only one oxygen.
+  "C,O/0-1", "C,C,O/0-1,1=2"           => false  // The single bond joins other elements.
+  "C,C,C/0-1,1-2,0-2", "C,C,C/0-1,1-2" => false  // There's a bond too few.
+  "C,C,C/0-1,1-2", "C,C,C,C/0-1,2-3"   => true   // Counts can't tell that it's missing.
+}
