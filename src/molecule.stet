@@ -57,6 +57,20 @@ pub fn Molecule.new(take atoms: List<Element>, take bonds: List<Bond>) -> Molecu
   Molecule { atoms, bonds }
 }
 
+// A bond, as it's seen from one of its ends.
+pub data Link { atom: Int, kind: BondKind }
+
+// Returns each atom's links.
+pub fn Molecule.links(self) -> List<List<Link>> {
+  var links = List.filled(@atoms.size, List<Link>())
+  for bond in @bonds {
+    links[bond.low].push(Link { atom: bond.high, kind: bond.kind })
+    links[bond.high].push(Link { atom: bond.low, kind: bond.kind })
+  }
+
+  links
+}
+
 // ## What a match is
 
 pub spec fn Bond.joins(self, a: Int, b: Int) -> Bool {
