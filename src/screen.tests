@@ -1,4 +1,6 @@
+import random
 import ./notation
+import ./samples
 
 fn admits(fragment: Str, compound: Str) -> Bool {
   Screen(Frozen.of(notation.parse(fragment))).admits(notation.parse(compound))
@@ -12,4 +14,11 @@ test admits {
   "C,O/0-1", "C,C,O/0-1,1=2"           => false  // The single bond joins other elements.
   "C,C,C/0-1,1-2,0-2", "C,C,C/0-1,1-2" => false  // There's a bond too few.
   "C,C,C/0-1,1-2", "C,C,C,C/0-1,2-3"   => true   // Counts can't tell that it's missing.
+}
+
+test "the screen admits every compound in which trying every map finds the fragment" (seed: u32) {
+  var rng = random.new(seed)
+  fragment = samples.random_graph(edit rng, 4)
+  compound = samples.random_graph(edit rng, 6)
+  if samples.contains(compound, fragment) { expect Screen(Frozen.of(fragment)).admits(compound) }
 }

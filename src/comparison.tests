@@ -1,0 +1,49 @@
+import random
+import ./notation
+import ./samples
+
+fn comparison_of(fragment: Molecule, compound: Molecule) -> Comparison {
+  Comparison(Frozen.of(Plan(Frozen.of(fragment))), Frozen.of(compound))
+}
+
+fn compare(fragment: Str, compound: Str) -> Progress {
+  var comparison = comparison_of(notation.parse(fragment), notation.parse(compound))
+  comparison.run_until(10_000)
+}
+
+test compare {
+  "O,C,O/0=1,1-2", "C,C,O,O/0-1,1-2,1=3"         => :found([3, 1, 2])  // The acid group of acetic acid.
+  "C,O/0-1", "C,C,O/0-1,1=2"                     => :absent  // A double bond isn't a single one.
+  "C,C/0-1", "C,C/0:1"                           => :absent  // Nor is an aromatic one.
+  "C,C,C/0-1,1-2", "C,C/0-1"                     => :absent  // No atom is used twice.
+  "C,C,C/0-1,1-2", "C,C,C/0-1,1-2,0-2"           => :found([1, 0, 2])  // A chain is found in a ring.
+  "C,C,C/0-1,1-2,0-2", "C,C,C,C/0-1,1-2,2-3,0-3" => :absent  // A ring has to close.
+  "O,N", "N,C,O/0-1,1-2"                         => :found([2, 0])  // A fragment may be in pieces.
+}
+
+test "a hard case is undecided at the limit" {
+  expect compare(samples.carbon_ring(21), samples.carbon_grid(6)) == :undecided
+  expect compare(samples.carbon_ring(5), samples.carbon_grid(6)) == :absent
+}
+
+test "a comparison agrees with trying every map, however often it's interrupted" (seed: u32) {
+  var rng = random.new(seed)
+  for _ in 0..10 {
+    fragment = samples.random_graph(edit rng, 5)
+    compound = samples.random_graph(edit rng, 6)
+    var whole = comparison_of(fragment, compound), in_pieces = comparison_of(fragment, compound)
+    answer = whole.run_until(1_000_000)
+    match answer {
+      :found(atoms) => expect samples.is_right_map(fragment, compound, atoms)
+      :absent => expect not samples.contains(compound, fragment)
+      :undecided => panic("graphs this small are easy")
+    }
+
+    var progress = Progress.undecided
+    while progress is :undecided {
+      progress = in_pieces.run_until(in_pieces.steps + 1 + rng.below(3))
+    }
+
+    expect progress == answer and in_pieces.steps == whole.steps
+  }
+}
