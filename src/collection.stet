@@ -27,6 +27,8 @@ pub Collection is saved_state.Stored {
 
 pub const database = saved_state.Database<Collection>.new()
 
+pub fn Collection.new() -> Collection { Collection {} }
+
 pub type Refusal = name_taken | collection_full | no_such_compound
 
 pub fn Collection.add(edit self, name: Name, take compound: Frozen<Molecule>) {
@@ -42,4 +44,10 @@ pub fn Collection.remove(edit self, name: Name) {
 
 pub fn Collection.get(self, name: Name) -> Frozen<Molecule> {
   @compounds.get(name) else fail Refusal.no_such_compound
+}
+
+// Returns the compound whose name comes next, or with no name, the first of all.
+pub fn Collection.first_after(self, name: Name?) -> (Name, Frozen<Molecule>)? {
+  var rows = @compounds.all().after(name).limit(1).to_list()
+  rows.pop()
 }

@@ -1,7 +1,9 @@
 // Graphs for tests, and a slow, plain model of what a match is.
 import random
+import ./collection { Collection }
 import ./elements { Element }
 import ./molecule { Bond, BondKind, Molecule }
+import ./notation
 
 // It has few elements and kinds of bond, so that one such graph is often found in another.
 pub fn random_graph(edit rng: random.Rng, max_atoms: Size) -> Molecule {
@@ -59,4 +61,12 @@ pub fn contains(compound: Molecule, fragment: Molecule, chosen: List<Int> = []) 
   }
 
   false
+}
+
+// Takes each compound's name and its graph.
+pub fn collection_of(compounds: [(Text, Text)]) -> Frozen<Collection> {
+  var made = Collection()
+  for (name, graph) in compounds { made.add(name, Frozen.of(notation.parse(graph))) }
+
+  Frozen.of(made)
 }
