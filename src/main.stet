@@ -1,4 +1,4 @@
-// fragment-search --listen HOST:PORT [--data DIR]
+// fragment-search --listen HOST:PORT [--data DIR] [--work-limit STEPS]
 //
 // Searches a collection of plant compounds for molecular fragments.
 import cli
@@ -8,11 +8,13 @@ import tasks
 import server/listener
 import server/saved_state
 import ./collection { database }
+import ./search { WorkLimit }
 import ./talk
 
 data Options is cli.Cli {
-  listen: net.Address,  // where clients connect
-  data: cli.File?,      // the folder that holds the collection (data by default)
+  listen: net.Address,                // where clients connect
+  data: cli.File?,                    // the folder that holds the collection (data by default)
+  work_limit: WorkLimit = 1_000_000,  // the steps after which a compound is listed as unchecked
 }
 
 fn serve(options: Options) {
@@ -21,7 +23,7 @@ fn serve(options: Options) {
     options.listen.port,
     talk.options,
     port => Console.line("listening on {options.listen.line_with_port(port)}"),
-    connection => talk.handle_connection(edit connection),
+    connection => talk.handle_connection(edit connection, options.work_limit),
     talk.send_goodbye,
   )
   if not has_listened { tasks.quit(1) }

@@ -1,7 +1,9 @@
 // Parses a line into a request. README.md describes the protocol.
 import ./collection { Name }
+import ./feed { Credit }
 import ./molecule { Molecule }
 import ./notation
+import ./session { Tag }
 
 // This holds an ADD with the largest graph and the longest name.
 pub const max_line_size = 32 << 10
@@ -10,11 +12,14 @@ pub type Request =
   | add(name: Name, compound: Frozen<Molecule>)
   | remove(name: Name)
   | get(name: Name)
+  | search(tag: Tag, credit: Credit, fragment: Frozen<Molecule>)
+  | more(tag: Tag, credit: Credit)
+  | cancel(tag: Tag)
 
 // The client may be speaking some other protocol.
 pub data NotACommand {}
 
-pub type BadArgument = missing_argument | bad_name
+pub type BadArgument = missing_argument | bad_name | bad_tag | bad_credit
 
 pub fn parse(line: [u8]) -> Request {
   text = line.utf8() else fail NotACommand {}
@@ -27,6 +32,16 @@ pub fn parse(line: [u8]) -> Request {
     }
     "REMOVE" => :remove(parse_name(arguments))
     "GET" => :get(parse_name(arguments))
+    "SEARCH" => {
+      (tag, after_tag) = first_word(arguments)
+      (credit, graph) = first_word(after_tag)
+      :search(parse_tag(tag), parse_credit(credit), Frozen.of(notation.parse(graph)))
+    }
+    "MORE" => {
+      (tag, credit) = first_word(arguments)
+      :more(parse_tag(tag), parse_credit(credit))
+    }
+    "CANCEL" => :cancel(parse_tag(arguments))
     else => fail NotACommand {}
   }
 }
@@ -38,3 +53,10 @@ fn first_word(text: Str) -> (Str, Str) {
 }
 
 fn parse_name(text: Str) -> Name { Name.of(text) else fail BadArgument.bad_name }
+
+fn parse_tag(word: Str) -> Tag { Tag.of(word) else fail BadArgument.bad_tag }
+
+fn parse_credit(word: Str) -> Credit {
+  number = word.parse_digits(10) else fail BadArgument.bad_credit
+  Credit.of(number) else fail BadArgument.bad_credit
+}

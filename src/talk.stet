@@ -1,12 +1,23 @@
-// Handles one connection: it reads each request, carries it out and sends the reply.
+// Handles one connection. It answers each request, and between requests it advances the
+// connection's searches and sends what they find.
 import error
 import net
+import tasks
 import server/listener
 import server/rules
 import ./collection { database }
+import ./feed { Feed }
 import ./molecule
 import ./notation
 import ./protocol
+import ./search { Search, WorkLimit }
+import ./session { SearchRefusal, Session }
+
+// How many turns each search takes before its findings are sent and the next request is read.
+const turns_per_batch = 64
+
+// Nothing wakes this. A busy connection only looks for a request, and doesn't wait for one.
+const no_wakeup = tasks.Notify.new()
 
 pub const options: listener.Options = listener.Options {
   idle_timeout: 1h,  // A chemist may study a screenful for a long time.
@@ -14,40 +25,63 @@ pub const options: listener.Options = listener.Options {
   shutdown_timeout: 4s,
 }
 
-pub fn handle_connection(edit connection: listener.Connection) {
+pub fn handle_connection(edit connection: listener.Connection, work_limit: WorkLimit) {
+  var session = Session()
   loop {
     connection.mark_idle()
-    line = connection.read_line(protocol.max_line_size)
-    reply = respond(line) catch e {
-      match e {
-        protocol.NotACommand(_) => return connection.send("ERR unknown_command\n")
-        protocol.BadArgument(reason) => "ERR {reason.name}"
-        notation.Typo(reason) => "ERR {reason.name}"
-        molecule.Flaw(reason) => "ERR {reason.name}"
-        collection.Refusal(reason) => "ERR {reason.name}"
-        error.Error(failure) => {
-          Log.line("can't save a change: {failure}")
-          if failure.had_no_effect() { "ERR not_saved" } else { "ERR maybe_saved" }
-        }
+    if connection.read_line_or(protocol.max_line_size, no_wakeup, () => session.has_work())
+        is some(line) {
+      reply = reply_to(line, edit session, work_limit) catch protocol.NotACommand(_) {
+        return connection.send("ERR unknown_command\n")
       }
+
+      connection.send("{reply}\n")
     }
 
-    connection.send("{reply}\n")
+    if session.has_work() { advance_searches(edit connection, edit session) }
   }
 }
 
-fn respond(line: [u8]) -> Text {
-  match protocol.parse(line) {
-    :add(name, compound) => {
-      database.change(rules.no_caller(), (state, _) => state.add(name, compound))
-      "OK"
-    }
-    :remove(name) => {
-      database.change(rules.no_caller(), (state, _) => state.remove(name))
-      "OK"
-    }
-    :get(name) => "OK {notation.write(database.state().get(name).value)}"
+fn advance_searches(edit connection: listener.Connection, edit session: Session) {
+  var output = ""
+  for _ in 0..turns_per_batch {
+    session.take_turns(edit output)
+    if not tasks.yield_now() or not session.has_work() { break }
   }
+
+  connection.send(output)
+}
+
+fn reply_to(line: [u8], edit session: Session, work_limit: WorkLimit) -> Text {
+  run(protocol.parse(line), edit session, work_limit) catch e {
+    match e {
+      protocol.NotACommand(failure) => fail failure
+      protocol.BadArgument(reason) => "ERR {reason.name}"
+      notation.Typo(reason) => "ERR {reason.name}"
+      molecule.Flaw(reason) => "ERR {reason.name}"
+      collection.Refusal(reason) => "ERR {reason.name}"
+      SearchRefusal(reason) => "ERR {reason.name}"
+      error.Error(failure) => {
+        Log.line("can't save a change: {failure}")
+        if failure.had_no_effect() { "ERR not_saved" } else { "ERR maybe_saved" }
+      }
+    }
+  }
+}
+
+fn run(request: protocol.Request, edit session: Session, work_limit: WorkLimit) -> Text {
+  match request {
+    :get(name) => return "OK {notation.write(database.state().get(name).value)}"
+    :add(name, compound) =>
+      database.change(rules.no_caller(), (state, _) => state.add(name, compound))
+    :remove(name) => database.change(rules.no_caller(), (state, _) => state.remove(name))
+    :search(tag, credit, fragment) =>
+      session.open(tag, Feed(Search(database.state(), fragment, work_limit), credit))
+    :more(tag, credit) => session.grant(tag, credit)
+    :cancel(tag) => session.cancel(tag)
+  }
+
+  "OK"
 }
 
 pub fn send_goodbye(socket: net.Conn, reason: listener.EndReason) {
