@@ -188,3 +188,18 @@ test "searches that race with a correction list the compound once at most" {
     }
   })
 }
+
+// Work takes no time here, so the search is drawn out by a client that's slow to read.
+test "a client isn't idle while its search is working" {
+  scenarios.run(main, settings: ["--listen", "127.0.0.1:8090", "--idle-timeout", "10s"], () => {
+    additions = List.filled_by(300, i => "ADD C {i.zero_pad(1_000)}\n").join("")
+    expect send("a", additions) == "OK\n".repeat(300)
+
+    set_disk_fault(:slow(2s))  // The client has stopped reading by the time the search begins.
+    expect send("a", "ADD O water\nSEARCH s 300 C\n") == ""
+    wait(30s)
+    expect send("a", "").lines().last() == "DONE s 300 0"
+    wait(10s)
+    expect send("a", "") == "BYE idle\n"
+  })
+}

@@ -19,18 +19,15 @@ const turns_per_batch = 64
 // Nothing wakes this. A busy connection only looks for a request, and doesn't wait for one.
 const no_wakeup = tasks.Notify.new()
 
-pub const options: listener.Options = listener.Options {
-  idle_timeout: 1h,  // A chemist may study a screenful for a long time.
-  request_read_timeout: 30s,
-  shutdown_timeout: 4s,
+pub fn listener_options(idle_timeout: Duration) -> listener.Options {
+  listener.Options { idle_timeout, request_read_timeout: 30s, shutdown_timeout: 4s }
 }
 
 pub fn handle_connection(edit connection: listener.Connection, work_limit: WorkLimit) {
   var session = Session()
   loop {
     connection.mark_idle()
-    if connection.read_line_or(protocol.max_line_size, no_wakeup, () => session.has_work())
-        is some(line) {
+    if next_request(edit connection, session) is some(line) {
       reply = reply_to(line, edit session, work_limit) catch protocol.NotACommand(_) {
         return connection.send("ERR unknown_command\n")
       }
@@ -40,6 +37,17 @@ pub fn handle_connection(edit connection: listener.Connection, work_limit: WorkL
 
     if session.has_work() { advance_searches(edit connection, edit session) }
   }
+}
+
+// Waits for a request only if the searches have nothing to do.
+fn next_request(edit connection: listener.Connection, session: Session) -> List<u8>? {
+  if not session.has_work() { return connection.read_line(protocol.max_line_size) }
+
+  // A client that's waiting for results isn't idle, however long it has been silent.
+  idle_timeout = replace(edit connection.idle_timeout, forever)
+  line = connection.read_line_or(protocol.max_line_size, no_wakeup, () => true)
+  connection.idle_timeout = idle_timeout
+  line
 }
 
 fn advance_searches(edit connection: listener.Connection, edit session: Session) {
