@@ -43,21 +43,23 @@ proof fn bonds_are_in_order(graph: Molecule, i: Int, j: Int) {
   if i + 1 < j { bonds_are_in_order(graph, i, j - 1) }
 }
 
+// `few` and `many` say which bonds count, in the fragment and in the compound.
 pub proof fn has_enough_bonds(
   fragment: Molecule,
   compound: Molecule,
   atoms: [Int],
-  counts_in_fragment: fn(Bond) -> Bool,
-  counts_in_compound: fn(Bond) -> Bool,
+  few: [Bool],
+  many: [Bool],
 ) {
   require is_match(fragment, compound, atoms)
-  require every bond in fragment.bonds {
-    every target in compound.bonds {
-      if lands_on(bond, target, atoms) and counts_in_fragment(bond) { counts_in_compound(target) }
+  require few.size == fragment.bonds.size, many.size == compound.bonds.size
+  require every i, bond in fragment.bonds {
+    every j, target in compound.bonds {
+      if lands_on(bond, target, atoms) and few[i] { many[j] }
     }
   }
 
-  claim fragment.bonds.count(counts_in_fragment) <= compound.bonds.count(counts_in_compound)
+  claim few.count(flag => flag) <= many.count(flag => flag)
 
   image = fragment.bonds.map(
     bond => compound.bonds.find_where(target => lands_on(bond, target, atoms)) else 0
@@ -72,9 +74,18 @@ pub proof fn has_enough_bonds(
     bonds_are_in_order(fragment, i, j)
   }
 
-  injection_of_flags(
-    fragment.bonds.map(counts_in_fragment),
-    compound.bonds.map(counts_in_compound),
-    image,
+  injection_of_flags(few, many, image)
+}
+
+pub proof fn has_enough_degree(fragment: Molecule, compound: Molecule, atoms: [Int], atom: Int) {
+  require is_match(fragment, compound, atoms), 0 <= atom < atoms.size
+  claim fragment.degree(atom) <= compound.degree(atoms[atom])
+
+  has_enough_bonds(
+    fragment,
+    compound,
+    atoms,
+    fragment.bonds.map(bond => bond.touches(atom)),
+    compound.bonds.map(bond => bond.touches(atoms[atom])),
   )
 }

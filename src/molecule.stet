@@ -62,14 +62,47 @@ pub data Link { atom: Int, kind: BondKind }
 
 // Returns each atom's links.
 pub fn Molecule.links(self) -> List<List<Link>> {
+  claim @has_links(result)
+
   var links = List.filled(@atoms.size, List<Link>())
-  for bond in @bonds {
+  for done, bond in @bonds {
+    invariant links.size == @atoms.size
+    invariant every atom, own in links {
+      own.size == @bonds[..done].count(each => each.touches(atom))
+    }
+
+    invariant every atom, own in links {
+      every link in own { @has_bond(atom, link.atom, link.kind) }
+    }
+
+    invariant every each in @bonds[..done] { is_listed(each, links) }
+
     links[bond.low].push(Link { atom: bond.high, kind: bond.kind })
     links[bond.high].push(Link { atom: bond.low, kind: bond.kind })
   }
 
   links
 }
+
+// Whether `links` lists every bond at both its ends, and nothing else.
+pub spec fn Molecule.has_links(self, links: [List<Link>]) -> Bool {
+  links.size == @atoms.size
+    and every atom, own in links { own.size == @degree(atom) }
+    and every atom, own in links {
+      every link in own { @has_bond(atom, link.atom, link.kind) }
+    }
+    and every bond in @bonds { is_listed(bond, links) }
+}
+
+pub spec fn is_listed(bond: Bond, links: [List<Link>]) -> Bool {
+  bond.low < bond.high < links.size
+    and links[bond.low].has(Link { atom: bond.high, kind: bond.kind })
+    and links[bond.high].has(Link { atom: bond.low, kind: bond.kind })
+}
+
+pub spec fn Bond.touches(self, atom: Int) -> Bool { @low == atom or @high == atom }
+
+pub spec fn Molecule.degree(self, atom: Int) -> Int { @bonds.count(bond => bond.touches(atom)) }
 
 // ## What a match is
 

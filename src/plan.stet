@@ -1,24 +1,53 @@
 // The order in which a fragment's atoms are placed on a compound, and what each of them needs.
+import ./counting
 import ./elements { Element }
-import ./molecule { BondKind, Link, Molecule }
+import ./molecule { BondKind, Link, Molecule, is_match }
 
 // A bond to the atom of an earlier slot.
 pub data Tie { slot: Int, kind: BondKind }
 
 // One atom of the fragment. `degree` is how many bonds it has.
-pub data Slot { element: Element, degree: Int, ties: List<Tie> }
+pub data Slot { atom: Int, element: Element, degree: Int, ties: List<Tie> }
 
 pub type Plan {
   pub readonly fragment: Frozen<Molecule>,
   pub readonly slots: List<Slot>,
   slot_of_atom: List<Int>,
 }
+  claim @slots.size == @slot_of_atom.size == @fragment.atoms.size
+  claim every atom, at in @slot_of_atom { 0 <= at < @slots.size and @slots[at].atom == atom }
+
+  // A slot asks for nothing that the fragment doesn't have.
+  claim every at, slot in @slots {
+    0 <= slot.atom < @slots.size
+      and @slot_of_atom[slot.atom] == at
+      and slot.element == @fragment.atoms[slot.atom]
+      and slot.degree == @fragment.degree(slot.atom)
+  }
+  claim every at, slot in @slots {
+    every tie in slot.ties {
+      0 <= tie.slot < at and @fragment.has_bond(slot.atom, @slots[tie.slot].atom, tie.kind)
+    }
+  }
+
+  // Each of the fragment's bonds is asked for.
+  claim every bond in @fragment.bonds {
+    is_tied(@slots, @slot_of_atom[bond.low], @slot_of_atom[bond.high], bond.kind)
+  }
+
+spec fn is_tied(slots: [Slot], a: Int, b: Int, kind: BondKind) -> Bool {
+  0 <= max(a, b) < slots.size
+    and any tie in slots[max(a, b)].ties { tie.slot == min(a, b) and tie.kind == kind }
+}
 
 pub fn Plan.new(fragment: Frozen<Molecule>) -> Plan {
+  claim identical(result.fragment, fragment)
+
   links = fragment.links()
   order = choose_order(fragment.atoms, links)
   slot_of_atom = inverse(order)
   slots = order.map(atom => Slot {
+    atom,
     element: fragment.atoms[atom],
     degree: links[atom].size,
     ties: links[atom]
@@ -31,15 +60,23 @@ pub fn Plan.new(fragment: Frozen<Molecule>) -> Plan {
 
 // Takes a compound's atom for each slot, and returns them in the order of the fragment's atoms.
 pub fn Plan.in_fragment_order(self, placed: [Int]) -> List<Int> {
+  claim every compound: Molecule {
+    if @allows(compound, placed) { is_match(@fragment.value, compound, result) }
+  }
+
   @slot_of_atom.map(slot => placed[slot])
 }
 
 // Any order gives right answers, but a wrong start is noticed soonest if the atoms with the fewest
 // choices go first: those with bonds to atoms that are already placed, and then the rare ones.
 fn choose_order(atoms: [Element], links: [List<Link>]) -> List<Int> {
+  claim result.size == atoms.size and is_order(result)
+
   var order = List.filled_by(atoms.size, atom => atom)
   var placed_neighbors = List.filled(atoms.size, 0)
   for slot in 0..order.size {
+    invariant order.size == atoms.size and is_order(order)
+
     best = order[slot..].find_max_by(atom => {
       degree = links[atom].size
       (placed_neighbors[atom], degree > 0, rarity(atoms[atom]), degree)
@@ -61,8 +98,72 @@ table rarity(element: Element) -> Int {
 }
 
 fn inverse(order: [Int]) -> List<Int> {
-  var positions = List.filled(order.size, 0)
-  for position, item in order { positions[item] = position }
+  proved require is_order(order)
+  claim result.size == order.size
+  claim every position, item in order { result[item] == position }
+  claim every item, position in result { 0 <= position < order.size and order[position] == item }
 
+  var positions = List.filled(order.size, 0)
+  for position, item in order {
+    invariant positions.size == order.size
+    invariant every done in 0..position { positions[order[done]] == done }
+
+    positions[item] = position
+  }
+
+  proof pigeonhole_in_range(order, item => item, 0, order.size)
   positions
+}
+
+// Whether it has each number below its size once.
+spec fn is_order(order: [Int]) -> Bool {
+  order.all_distinct(item => item) and every item in order { 0 <= item < order.size }
+}
+
+// ## What a plan asks of a compound
+
+// Whether `atom` has what the slot needs, given the atoms in the earlier slots.
+pub spec fn Slot.accepts(self, compound: Molecule, placed: [Int], atom: Int) -> Bool {
+  0 <= atom < compound.atoms.size
+    and compound.atoms[atom] == @element
+    and compound.degree(atom) >= @degree
+    and every tie in @ties {
+      0 <= tie.slot < placed.size and compound.has_bond(atom, placed[tie.slot], tie.kind)
+    }
+}
+
+// Whether these atoms of the compound can fill the plan's first slots.
+pub spec fn Plan.allows(self, compound: Molecule, placed: [Int]) -> Bool {
+  placed.size <= @slots.size
+    and placed.all_distinct(atom => atom)
+    and every at, atom in placed { @slots[at].accepts(compound, placed, atom) }
+}
+
+pub spec fn Plan.is_filled_by(self, compound: Molecule, placed: [Int]) -> Bool {
+  placed.size == @slots.size and @allows(compound, placed)
+}
+
+// A compound that can't fill every slot doesn't contain the fragment.
+pub proof fn unfilled_means_absent(plan: Plan, compound: Molecule) {
+  require every placed: List<Int> { not plan.is_filled_by(compound, placed) }
+  claim compound.lacks(plan.fragment.value)
+
+  prove every atoms: List<Int> { not is_match(plan.fragment.value, compound, atoms) } by {
+    if is_match(plan.fragment.value, compound, atoms) { match_fills_slots(plan, compound, atoms) }
+  }
+}
+
+proof fn match_fills_slots(plan: Plan, compound: Molecule, atoms: [Int]) {
+  require is_match(plan.fragment.value, compound, atoms)
+  claim plan.is_filled_by(compound, plan.slots.map(slot => atoms[slot.atom]))
+
+  placed = plan.slots.map(slot => atoms[slot.atom])
+  prove every slot in plan.slots { compound.degree(atoms[slot.atom]) >= slot.degree } by {
+    counting.has_enough_degree(plan.fragment.value, compound, atoms, slot.atom)
+  }
+
+  prove placed.all_distinct(atom => atom)
+  prove every at, slot in plan.slots {
+    every tie in slot.ties { compound.has_bond(placed[at], placed[tie.slot], tie.kind) }
+  }
 }

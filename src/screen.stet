@@ -74,8 +74,8 @@ proof fn match_meets_counts(screen: Screen, compound: Molecule, atoms: [Int]) {
       fragment,
       compound,
       atoms,
-      bond => type_of(fragment, bond) == bond_type,
-      bond => type_of(compound, bond) == bond_type,
+      fragment.bonds.map(bond => type_of(fragment, bond) == bond_type),
+      compound.bonds.map(bond => type_of(compound, bond) == bond_type),
     )
   }
 }
