@@ -1,8 +1,9 @@
 // Compares a fragment with one compound, atom by atom. It's a backtracking search that can be
 // stopped after any step, and resumed later.
-import ./elements { Element }
-import ./molecule { Link, Molecule }
-import ./plan { Plan, Slot }
+part proofs/comparison
+
+import ./molecule { Link, Molecule, is_match }
+import ./plan { Plan, Slot, unfilled_means_absent }
 
 pub type Comparison {
   pub readonly plan: Frozen<Plan>,
@@ -11,35 +12,57 @@ pub type Comparison {
   placed: List<Int> = [],        // The compound's atom in each of the plan's first slots.
   untried_from: Int = 0,         // The atoms below this have been tried in the next slot.
 }
+  claim @plan.allows(@compound.value, @placed) and @untried_from >= 0
+  claim misses_nothing(@plan.value, @compound.value, @placed, @untried_from)
 
 // A match has the compound's atom for each atom of the fragment.
 pub type Progress = found(atoms: List<Int>) | absent | undecided
 
 pub fn Comparison.new(plan: Frozen<Plan>, compound: Frozen<Molecule>) -> Comparison {
+  claim identical(result.plan, plan) and identical(result.compound, compound) and result.steps == 0
+
   Comparison { plan, compound }
 }
 
 // Goes on until there's an answer, or the comparison has taken `step_limit` steps in all.
 pub fn Comparison.run_until(edit self, step_limit: Size) -> Progress {
+  claim if result is :found(atoms) { is_match(@plan.fragment.value, @compound.value, atoms) }
+  claim if result is :absent { @compound.lacks(@plan.fragment.value) }
+  claim if result is :undecided { @steps >= step_limit }
+  claim old @steps <= @steps <= max(old @steps, step_limit)
+  claim identical(@plan, old @plan) and identical(@compound, old @compound)
+
   // These are made again each time, so that a comparison that's set aside holds little memory.
   links = @compound.links()
   var is_taken = List.filled(links.size, false)
-  for atom in @placed { is_taken[atom] = true }
+  for done, atom in @placed {
+    invariant is_taken.size == links.size and marks(is_taken, @placed[..done])
+
+    is_taken[atom] = true
+  }
 
   while @placed.size < @plan.slots.size {
+    invariant @plan.allows(@compound.value, @placed) and @untried_from >= 0
+    invariant misses_nothing(@plan.value, @compound.value, @placed, @untried_from)
+    invariant is_taken.size == links.size and marks(is_taken, @placed)
+    invariant old @steps <= @steps <= max(old @steps, step_limit)
+
     if @steps >= step_limit { return :undecided }
     @steps += 1
 
     slot = @plan.slots[@placed.size]
     if next_candidate(slot, links, @placed, @untried_from) is some(atom) {
-      if not is_taken[atom] and fits(slot, @compound.atoms[atom], links[atom], @placed) {
+      if not is_taken[atom] and fits(slot, @compound.value, links, @placed, atom) {
+        proof after_placing(@plan.value, @compound.value, @placed, @untried_from, atom)
         @placed.push(atom)
         is_taken[atom] = true
         @untried_from = 0
       } else {
+        proof after_skipping(@plan.value, @compound.value, @placed, @untried_from, atom + 1)
         @untried_from = atom + 1
       }
     } else {
+      proof after_dead_end(@plan.value, @compound.value, @placed, @untried_from)
       last = @placed.pop() else return :absent
       is_taken[last] = false
       @untried_from = last + 1
@@ -52,10 +75,28 @@ pub fn Comparison.run_until(edit self, step_limit: Size) -> Progress {
 // Returns the lowest atom, from `start` on, that's worth trying in a slot. If the slot is tied to
 // an earlier one, only the neighbors of that one's atom are.
 fn next_candidate(slot: Slot, links: [List<Link>], placed: [Int], start: Int) -> Int? {
+  claim if result is some(atom) { atom >= start }
+  claim every compound: Molecule {
+    if compound.has_links(links) {
+      (result else 0) < links.size and every atom in start..(result else links.size) {
+        not slot.accepts(compound, placed, atom)
+      }
+    }
+  }
+
   tie = slot.ties.first() else return if start < links.size { start } else { none }
 
   var lowest: Int? = none
-  for link in links[placed[tie.slot]] {
+  neighbors = links[placed[tie.slot]]
+  for done, link in neighbors {
+    invariant if lowest is some(atom) {
+      atom >= start and any each in neighbors { each.atom == atom }
+    }
+
+    invariant every each in neighbors[..done] {
+      if each.kind == tie.kind and each.atom >= start { lowest is some(atom) and atom <= each.atom }
+    }
+
     if link.kind != tie.kind or link.atom < start { continue }
     lowest = min(lowest else link.atom, link.atom)
   }
@@ -63,9 +104,38 @@ fn next_candidate(slot: Slot, links: [List<Link>], placed: [Int], start: Int) ->
   lowest
 }
 
-// Whether an atom of this element, with these links, can go in the slot.
-fn fits(slot: Slot, element: Element, links: [Link], placed: [Int]) -> Bool {
-  element == slot.element
-    and links.size >= slot.degree
-    and slot.ties.all(tie => links.has(Link { atom: placed[tie.slot], kind: tie.kind }))
+fn fits(slot: Slot, compound: Molecule, links: [List<Link>], placed: [Int], atom: Int) -> Bool {
+  proved require compound.has_links(links)
+  claim result == slot.accepts(compound, placed, atom)
+
+  compound.atoms[atom] == slot.element
+    and links[atom].size >= slot.degree
+    and slot.ties.all(tie => links[atom].has(Link { atom: placed[tie.slot], kind: tie.kind }))
+}
+
+// ## What the claims mean
+
+// Whether `is_taken` is true of just the atoms in `placed`.
+spec fn marks(is_taken: [Bool], placed: [Int]) -> Bool {
+  every atom, taken in is_taken { taken == placed.has(atom) }
+}
+
+// The search goes through the ways to fill the slots in dictionary order. This says that it hasn't
+// yet gone past `filling`.
+spec fn is_ahead(filling: [Int], placed: [Int], untried_from: Int) -> Bool {
+  decreases placed.size
+
+  if placed.is_prefix_of(filling)
+      and (filling.size == placed.size or filling[placed.size] >= untried_from) {
+    return true
+  }
+
+  last = placed.last() else return false
+  is_ahead(filling, placed[..placed.size - 1], last + 1)
+}
+
+spec fn misses_nothing(plan: Plan, compound: Molecule, placed: [Int], untried_from: Int) -> Bool {
+  every filling: List<Int> {
+    if plan.is_filled_by(compound, filling) { is_ahead(filling, placed, untried_from) }
+  }
 }
