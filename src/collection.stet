@@ -48,6 +48,20 @@ pub fn Collection.get(self, name: Name) -> Frozen<Molecule> {
 
 // Returns the compound whose name comes next, or with no name, the first of all.
 pub fn Collection.first_after(self, name: Name?) -> (Name, Frozen<Molecule>)? {
+  claim if result is some((next, compound)) {
+    comes_after(next, name) and identical(@compounds.get(next), some(compound))
+  }
+
+  claim every other: Name {
+    if @compounds.has(other) and comes_after(other, name) {
+      result is some((next, _)) and next <= other
+    }
+  }
+
   var rows = @compounds.all().after(name).limit(1).to_list()
   rows.pop()
+}
+
+pub spec fn comes_after(name: Name, earlier: Name?) -> Bool {
+  if earlier is some(other) { name > other } else { true }
 }

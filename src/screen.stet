@@ -17,7 +17,7 @@ pub type Screen {
   claim every (bond_type, count) in @bonds { count == count_bonds(@fragment.value, bond_type) }
 
 pub fn Screen.new(fragment: Frozen<Molecule>) -> Screen {
-  claim result.fragment == fragment
+  claim identical(result.fragment, fragment)
 
   graph = fragment.value
   types = Set.of(graph.bonds.map(bond => type_of(graph, bond))).keys()
