@@ -1,5 +1,6 @@
 // Lets out a search's findings as the client grants credit. The search stays one finding ahead, so
 // a client that has had them all is told so without granting more.
+import ./collection { Name }
 import ./search { Finding, Search }
 
 // One grant, in findings.
@@ -11,20 +12,59 @@ pub type Feed {
   pub readonly granted: Size = 0,
   pub readonly hits_sent: Size = 0,
   pub readonly unchecked_sent: Size = 0,
+  pub readonly sent: ProofOnly<List<Name>> = proof_only([]),
+}
+  // Nothing is sent without credit, and no compound is sent twice.
+  claim @sent.size == @hits_sent + @unchecked_sent <= @granted
+  claim @sent.all_distinct(name => name)
+
+  // Whatever the search has found is either sent or held.
+  claim if @held is some(finding) {
+    @search.reported == @sent + [finding.name]
+      and not @sent.has(finding.name)
+      and @search.is_right(finding)
+  } else {
+    @search.reported == @sent
+  }
+
+pub fn Feed.new(take search: Search, credit: Credit) -> Feed {
+  proved require search.reported == []
+  claim result.granted == credit and result.search.asks_same_as(old search)
+
+  Feed { search, granted: credit }
 }
 
-pub fn Feed.new(take search: Search, credit: Credit) -> Feed { Feed { search, granted: credit } }
+pub fn Feed.grant(edit self, credit: Credit) {
+  claim identical(self, Feed { ..old self, granted: old @granted + credit })
 
-pub fn Feed.grant(edit self, credit: Credit) { @granted += credit }
+  @granted += credit
+}
 
 pub fn Feed.is_waiting_for_credit(self) -> Bool {
   @held is not none and @hits_sent + @unchecked_sent == @granted
 }
 
-pub fn Feed.is_done(self) -> Bool { @held is none and @search.is_done() }
+pub fn Feed.is_done(self) -> Bool {
+  // The client is told that it's done only once it has been sent every compound that has a match.
+  claim if result {
+    every name: Name { @sent.has(name) or @search.is_ruled_out(name) }
+  }
+
+  @held is none and @search.is_done()
+}
 
 // Returns a finding to send, if there's one and there's credit for it.
 pub fn Feed.take_turn(edit self) -> Finding? {
+  claim @granted == old @granted and @search.asks_same_as(old @search)
+  claim if result is some(finding) {
+    @search.is_right(finding) and @sent == old @sent + [finding.name]
+  } else {
+    @sent == old @sent
+  }
+
+  // A finding is held back only for lack of credit.
+  claim if result is none and @held is not none { @sent.size == @granted }
+
   if @held is none { @held = @search.take_turn() }
   if @is_waiting_for_credit() { return none }
 
@@ -34,5 +74,6 @@ pub fn Feed.take_turn(edit self) -> Finding? {
     :unchecked => @unchecked_sent += 1
   }
 
+  @sent = proof_only(@sent + [finding.name])
   finding
 }
