@@ -13,8 +13,10 @@ import ./protocol
 import ./search { Search, WorkLimit }
 import ./session { SearchRefusal, Session }
 
-// How many turns each search takes before its findings are sent and the next request is read.
+// The searches run until either of these is used up. Then their findings are sent, and the next
+// request is read. The time matters for huge graphs, whose turns are slow.
 const turns_per_batch = 64
+const time_per_batch = 2ms
 
 // Nothing wakes this. A busy connection only looks for a request, and doesn't wait for one.
 const no_wakeup = tasks.Notify.new()
@@ -51,10 +53,11 @@ fn next_request(edit connection: listener.Connection, session: Session) -> List<
 }
 
 fn advance_searches(edit connection: listener.Connection, edit session: Session) {
+  deadline = Clock.monotonic() + time_per_batch
   var output = ""
   for _ in 0..turns_per_batch {
     session.take_turns(edit output)
-    if not tasks.yield_now() or not session.has_work() { break }
+    if not tasks.yield_now() or not session.has_work() or Clock.monotonic() >= deadline { break }
   }
 
   connection.send(output)
