@@ -80,6 +80,11 @@ fn leave_endless_search_running(edit client: listener.Connection, port: net.Port
   with_client(port, other => ask(edit other, "ADD O water", "OK"))
   ask(edit client, "GET water", "OK O")
   ask(edit client, "CANCEL s", "OK")
+
+  // Half a request doesn't hold back a reply or a hit.
+  client.send("SEARCH u 1 O\nGET wa")
+  for line in ["OK", "HIT u 0 water", "DONE u 1 0"] { expect_line(edit client, line) }
+  ask(edit client, "ter", "OK O")
 }
 
 fn ring(element: Str, size: Size) -> Text {
