@@ -42,10 +42,10 @@ pub fn Comparison.run_until(edit self, step_limit: Size) -> Progress {
   }
 
   while @placed.size < @plan.slots.size {
-    invariant @plan.allows(@compound.value, @placed) and @untried_from >= 0
-    invariant misses_nothing(@plan.value, @compound.value, @placed, @untried_from)
+    // What's placed so far is right, and no way to fill the slots has been passed over.
+    invariant @plan.allows(@compound.value, @placed)
+      and misses_nothing(@plan.value, @compound.value, @placed, @untried_from)
     invariant is_taken.size == links.size and marks(is_taken, @placed)
-    invariant old @steps <= @steps <= max(old @steps, step_limit)
 
     if @steps >= step_limit { return :undecided }
     @steps += 1

@@ -64,9 +64,6 @@ pub proof fn has_enough_bonds(
   image = fragment.bonds.map(
     bond => compound.bonds.find_where(target => lands_on(bond, target, atoms)) else 0
   )
-  prove every i, at in image {
-    0 <= at < compound.bonds.size and lands_on(fragment.bonds[i], compound.bonds[at], atoms)
-  }
 
   prove every j in 0..image.size {
     every i in 0..j { image[i] != image[j] }

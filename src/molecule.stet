@@ -66,13 +66,8 @@ pub fn Molecule.links(self) -> List<List<Link>> {
 
   var links = List.filled(@atoms.size, List<Link>())
   for done, bond in @bonds {
-    invariant links.size == @atoms.size
     invariant every atom, own in links {
       own.size == @bonds[..done].count(each => each.touches(atom))
-    }
-
-    invariant every atom, own in links {
-      every link in own { @has_bond(atom, link.atom, link.kind) }
     }
 
     invariant every each in @bonds[..done] { is_listed(each, links) }

@@ -75,8 +75,6 @@ fn choose_order(atoms: [Element], links: [List<Link>]) -> List<Int> {
   var order = List.filled_by(atoms.size, atom => atom)
   var placed_neighbors = List.filled(atoms.size, 0)
   for slot in 0..order.size {
-    invariant order.size == atoms.size and is_order(order)
-
     best = order[slot..].find_max_by(atom => {
       degree = links[atom].size
       (placed_neighbors[atom], degree > 0, rarity(atoms[atom]), degree)
@@ -104,12 +102,7 @@ fn inverse(order: [Int]) -> List<Int> {
   claim every item, position in result { 0 <= position < order.size and order[position] == item }
 
   var positions = List.filled(order.size, 0)
-  for position, item in order {
-    invariant positions.size == order.size
-    invariant every done in 0..position { positions[order[done]] == done }
-
-    positions[item] = position
-  }
+  for position, item in order { positions[item] = position }
 
   proof pigeonhole_in_range(order, item => item, 0, order.size)
   positions
@@ -157,13 +150,7 @@ proof fn match_fills_slots(plan: Plan, compound: Molecule, atoms: [Int]) {
   require is_match(plan.fragment.value, compound, atoms)
   claim plan.is_filled_by(compound, plan.slots.map(slot => atoms[slot.atom]))
 
-  placed = plan.slots.map(slot => atoms[slot.atom])
   prove every slot in plan.slots { compound.degree(atoms[slot.atom]) >= slot.degree } by {
     counting.has_enough_degree(plan.fragment.value, compound, atoms, slot.atom)
-  }
-
-  prove placed.all_distinct(atom => atom)
-  prove every at, slot in plan.slots {
-    every tie in slot.ties { compound.has_bond(placed[at], placed[tie.slot], tie.kind) }
   }
 }

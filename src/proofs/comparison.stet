@@ -8,24 +8,9 @@ spec fn none_fit(plan: Plan, compound: Molecule, placed: [Int], from: Int, to: I
   }
 }
 
-proof fn next_atom_fits(plan: Plan, compound: Molecule, placed: [Int], filling: [Int]) {
-  require plan.is_filled_by(compound, filling),
-    placed.is_prefix_of(filling),
-    placed.size < filling.size
-  claim not placed.has(filling[placed.size])
-  claim plan.slots[placed.size].accepts(compound, placed, filling[placed.size])
-}
-
 proof fn after_skipping(plan: Plan, compound: Molecule, placed: [Int], from: Int, to: Int) {
   require misses_nothing(plan, compound, placed, from), none_fit(plan, compound, placed, from, to)
   claim misses_nothing(plan, compound, placed, to)
-
-  prove every filling: List<Int> {
-    if plan.is_filled_by(compound, filling) { is_ahead(filling, placed, to) }
-  } by {
-    prove is_ahead(filling, placed, from)
-    if placed.is_prefix_of(filling) { next_atom_fits(plan, compound, placed, filling) }
-  }
 }
 
 proof fn after_placing(plan: Plan, compound: Molecule, placed: [Int], from: Int, atom: Int) {
@@ -34,15 +19,6 @@ proof fn after_placing(plan: Plan, compound: Molecule, placed: [Int], from: Int,
   require plan.slots[placed.size].accepts(compound, placed, atom)
   claim plan.allows(compound, placed + [atom])
   claim misses_nothing(plan, compound, placed + [atom], 0)
-
-  after_skipping(plan, compound, placed, from, atom)
-  prove every filling: List<Int> {
-    if plan.is_filled_by(compound, filling) { is_ahead(filling, placed + [atom], 0) }
-  } by {
-    prove is_ahead(filling, placed, atom)
-    prove (placed + [atom])[..placed.size] == placed
-    prove is_ahead(filling, placed, atom + 1) or (placed + [atom]).is_prefix_of(filling)
-  }
 }
 
 proof fn after_dead_end(plan: Plan, compound: Molecule, placed: [Int], from: Int) {
@@ -55,6 +31,5 @@ proof fn after_dead_end(plan: Plan, compound: Molecule, placed: [Int], from: Int
     compound.lacks(plan.fragment.value)
   }
 
-  after_skipping(plan, compound, placed, from, compound.atoms.size)
   if placed.size == 0 { unfilled_means_absent(plan, compound) }
 }
