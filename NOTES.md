@@ -19,3 +19,19 @@
 5. I'm never sent more results than I've granted credit for.
 6. A stubborn compound doesn't hold up the easy matches behind it, or anybody's other requests.
 7. A compound that the server said it added is still there after a crash.
+
+## Other rules
+- The compound may have more bonds among the matched atoms than the fragment has, so a chain is found
+  in a ring. A fragment may be in several unconnected pieces.
+- A compound that contains the fragment in several places gets one hit, with one of those places.
+- A compound is its name, which is compared byte by byte. The same graph under two names is two
+  compounds, since stereoisomers share a graph.
+- A name can't have a control character, or begin or end with a space.
+- Easy hits come in order of name. Postponed compounds follow, as each is decided, and the unchecked
+  ones come last. The work limit counts steps and not time, so the same search gives the same results.
+- A search sees the collection as it was when the search began. So a hit may name a compound that has
+  since been removed or replaced, while `GET` shows the collection as it is now.
+- A search that's out of credit works until it has one more result, and then waits.
+- Closing the connection, or just its sending side, cancels its searches.
+- A request has 30 seconds to arrive in full, and a client that reads nothing for a minute while
+  output is waiting is disconnected.
