@@ -19,9 +19,9 @@ fn names_sent(edit feed: Feed) -> Text {
 
 test "hits and unchecked compounds both use credit, and the end needs none" {
   var feed = feed_of_four(2)
-  expect names_sent(edit feed) == "ab" and not feed.is_done()
+  expect names_sent(edit feed) == "ac" and not feed.is_done()
   feed.grant(2)
-  expect names_sent(edit feed) == "cd" and feed.is_done()
+  expect names_sent(edit feed) == "db" and feed.is_done()
   expect feed.hits_sent == 3 and feed.unchecked_sent == 1
 }
 
@@ -35,7 +35,7 @@ test "as many findings are sent as there's credit for" (grants: List<(SmallGrant
     if is_granted_again_at_once { continue }
 
     names.add(names_sent(edit feed))
-    expect names == "abcd".first_bytes(total)
+    expect names == "acdb".first_bytes(total)
     expect feed.take_turn() is none
     expect feed.is_done() == (total >= 4)
   }

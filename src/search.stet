@@ -1,6 +1,6 @@
 // One search of the collection, which advances in short turns. Every compound gets a first turn, in
 // order of name. Those that need more are set aside, and then take turns until each is decided or
-// reaches the work limit.
+// reaches the work limit. The ones that reached it are listed last.
 import ./collection { Collection, Name, comes_after }
 import ./comparison { Comparison }
 import ./molecule { Molecule, is_match }
@@ -27,6 +27,7 @@ pub type Search {
   last_begun: Name? = none,
   has_begun_all: Bool = false,
   undecided: Deque<Candidate> = Deque(),  // The first of these gets the next turn.
+  abandoned: Deque<Name> = Deque(),       // These are reported once no compound is undecided.
   pub readonly reported: ProofOnly<List<Name>> = proof_only([]),
 }
   claim identical(@screen.fragment, @plan.fragment)
@@ -35,10 +36,18 @@ pub type Search {
       and identical(@collection.compounds.get(candidate.name), some(candidate.comparison.compound))
   }
 
-  // A compound is either yet to begin, undecided or reported, and never two of those.
+  claim every name in @abandoned.items() { @collection.compounds.has(name) }
+
+  // A compound is either yet to begin, undecided, abandoned or reported, and never two of those.
+  claim @abandoned.items().all_distinct(name => name)
   claim @undecided.items().all_distinct(candidate => candidate.name)
   claim every candidate in @undecided.items() {
-    not comes_after(candidate.name, @last_begun) and not @reported.has(candidate.name)
+    not comes_after(candidate.name, @last_begun)
+      and not @reported.has(candidate.name)
+      and not @abandoned.items().has(candidate.name)
+  }
+  claim every name in @abandoned.items() {
+    not comes_after(name, @last_begun) and not @reported.has(name)
   }
   claim every name in @reported { not comes_after(name, @last_begun) }
 
@@ -47,6 +56,7 @@ pub type Search {
     if @has_begun_all or not comes_after(name, @last_begun) {
       @reported.has(name)
         or @is_ruled_out(name)
+        or @abandoned.items().has(name)
         or any candidate in @undecided.items() { candidate.name == name }
     }
   }
@@ -84,7 +94,7 @@ pub fn Search.is_done(self) -> Bool {
     every name: Name { @reported.has(name) or @is_ruled_out(name) }
   }
 
-  @has_begun_all and @undecided.is_empty()
+  @has_begun_all and @undecided.is_empty() and @abandoned.is_empty()
 }
 
 // Works on one compound, and returns what there is to report of it, if anything.
@@ -100,20 +110,24 @@ pub fn Search.take_turn(edit self) -> Finding? {
 
   if not @has_begun_all and not @begin_next() { return none }
 
-  var candidate = try @undecided.pop_front()
-  edit comparison = candidate.comparison
-  verdict = match comparison.run_until(min(comparison.steps + steps_per_turn, @work_limit)) {
-    :found(atoms) => Verdict.hit(atoms)
-    :absent => return none
-    :undecided if comparison.steps >= @work_limit => Verdict.unchecked
-    :undecided => {
-      @undecided.push_back(candidate)
-      return none
-    }
+  var candidate = @undecided.pop_front() else {
+    name = try @abandoned.pop_front()
+    @reported = proof_only(@reported + [name])
+    return Finding { name, verdict: :unchecked }
   }
 
-  @reported = proof_only(@reported + [candidate.name])
-  Finding { name: candidate.name, verdict }
+  edit comparison = candidate.comparison
+  match comparison.run_until(min(comparison.steps + steps_per_turn, @work_limit)) {
+    :found(atoms) => {
+      @reported = proof_only(@reported + [candidate.name])
+      return Finding { name: candidate.name, verdict: :hit(atoms) }
+    }
+    :absent => {}
+    :undecided if comparison.steps >= @work_limit => @abandoned.push_back(candidate.name)
+    :undecided => @undecided.push_back(candidate)
+  }
+
+  none
 }
 
 // Moves on to the next compound. If it passes the screen, this puts it ahead of those that were set

@@ -42,6 +42,49 @@ test "a compound is abandoned exactly at the work limit, and never if it's scree
 
 expect report([], "C", 1) == ""
 
+test "a compound that's abandoned in its first turn still comes last" {
+  expect report([("a", "C,C,O"), ("b", "O")], "O", 2) == "b a?"
+  expect report([("a", carbon_grid(7)), ("b", carbon_ring(13))], carbon_ring(13), 5_000) == "b a?"
+}
+
+fn steps_needed(fragment: Str, compound: Str) -> Size {
+  plan = Frozen.of(Plan(Frozen.of(notation.parse(fragment))))
+  var comparison = Comparison(plan, Frozen.of(notation.parse(compound)))
+  expect comparison.run_until(1_000_000) is not :undecided
+  comparison.steps
+}
+
+test "a match that's found with its very last step comes before the abandoned compounds" {
+  compounds: List<(Text, Text)> = [("a", carbon_grid(7)), ("b", grid_with_diagonal())]
+  work_limit = steps_needed(carbon_ring(13), grid_with_diagonal())
+  expect work_limit > 5_000
+  expect report(compounds, carbon_ring(13), work_limit) == "b a?"
+  expect report(compounds, carbon_ring(13), work_limit - 1) == "a? b?"
+}
+
+// Each compound is a grid with one diagonal, and where that is decides how long a match takes.
+test "findings are ordered by the turns that they take, and then by name" (seed: u32) {
+  var rng = random.new(seed)
+  work_limit = 1 + rng.below(20_000)
+  compounds = List.filled_by(6, i => {
+    corner = 5 * rng.below(4) + rng.below(4)
+    ("{i}", "{carbon_grid(5)},{corner}-{corner + 6}")
+  })
+
+  var hits = List<(Int, Text)>(), unchecked = List<Text>()
+  for (name, graph) in compounds {
+    steps = steps_needed(carbon_ring(13), graph)
+    if steps <= work_limit {
+      hits.push((steps.ceil_div(5_000), name))
+    } else {
+      unchecked.push("{name}?")
+    }
+  }
+
+  expected = hits.sorted().map(((_, name)) => copy name) + unchecked
+  expect report(compounds, carbon_ring(13), work_limit) == expected.join(" ")
+}
+
 test "a search lists each true match once, whatever the work limit" (seed: u32) {
   var rng = random.new(seed)
   work_limit = if rng.below(2) == 0 { 1 + rng.below(40) } else { 1_000_000 }
