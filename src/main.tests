@@ -1,6 +1,9 @@
 // These tests run the real main on a simulated network, disk and clock.
 import tasks
-import server/scenarios { power_loss, send_sigterm, set_disk_fault, start, wait, write_bytes }
+import server/scenarios {
+  close, power_loss, send_sigterm, set_disk_fault, start, wait, write_bytes,
+}
+import ./conversation { Client, Compounds, Request }
 import ./samples { carbon_grid, carbon_ring }
 
 with scenarios
@@ -202,4 +205,54 @@ test "a client isn't idle while its search is working" {
     wait(10s)
     expect send("a", "") == "BYE idle\n"
   })
+}
+
+// ## Random conversations
+
+type Burst = List<Request> where it.size <= 8
+type Caller = first | second
+type Turn = burst(Caller, Burst) | reconnect(Caller)
+type Turns = List<Turn> where it.size <= 12
+
+// A burst is sent all at once. The compounds that match nothing make a search last for several
+// batches of turns, so that a grant or a CANCEL can reach one that's still working.
+fn check_conversation(turns: [Turn]) {
+  settings = ["--listen", "127.0.0.1:8090", "--work-limit", "{conversation.work_limit}"]
+  scenarios.run(main, settings: settings.map(setting => setting[..]), () => {
+    padding = List.filled_by(140, i => "ADD S {if i < 70 { "f" } else { "p" }}{i}\n")
+    expect send("curator", padding.join("")) == "OK\n".repeat(140)
+
+    var compounds = Compounds(), clients = [Client(), Client()]
+    opening =
+      Turn.burst(:first, [:add(:a, :oxygen_late), :add(:m, :both_early), :add(:z, :nitrogen_late)])
+    for turn in [opening] + turns {
+      match turn {
+        :burst(caller, requests) => {
+          output = send(caller.name, requests.map(request => request.line()).join(""))
+          clients[Int(caller)].check(edit compounds, requests, output)
+        }
+        :reconnect(caller) => {
+          expect send(caller.name, "") == ""
+          close(caller.name)
+          clients[Int(caller)] = Client()
+        }
+      }
+    }
+  })
+}
+
+test "each line of a conversation is one that the client is owed" (turns: Turns) {
+  check_conversation(turns)
+}
+
+test "a tag that's canceled at any stage, and used again, carries nothing over" {
+  delay = List.filled(each(0..4), Request.more(:t, 1))
+  check_conversation([
+    :burst(:first, [:search(:t, 0, :nitrogen), :search(:u, 2, :oxygen)]),
+    :burst(
+      :first,
+      [Request.search(:s, 2, :oxygen)] + delay + [:cancel(:s), :search(:s, 1, :nitrogen)],
+    ),
+    :burst(:first, [:more(:u, 1), :more(:s, 1)]),
+  ])
 }
