@@ -83,8 +83,10 @@ fn Client.check_search_line(edit self, line: Str) {
 fn Client.reply_to(edit self, request: Request, edit compounds: Compounds) -> Text {
   match request {
     :search(tag, _, _) if @searches.has(tag) => return "ERR tag_in_use"
-    :search(tag, credit, atom) =>
-      @searches[tag] = OpenSearch { credit, owed: lines_of_search(tag, atom, compounds) }
+    :search(tag, credit, atom) => @searches[tag] = OpenSearch {
+      credit,
+      owed: lines_of_search(tag, atom, compounds),
+    }
     :more(tag, _) | :cancel(tag) if not @searches.has(tag) => return "ERR no_such_search"
     :more(tag, credit) => @searches[tag].credit += credit
     :cancel(tag) => @searches.swap_remove(tag)

@@ -18,18 +18,23 @@ import ./session { SearchRefusal, Session }
 const turns_per_batch = 64
 const time_per_batch = 2ms
 
+// How long a request may take to arrive.
+const request_timeout = 30s
+
 // Nothing wakes this. A busy connection only looks for a request, and doesn't wait for one.
 const no_wakeup = tasks.Notify.new()
 
 pub fn listener_options(idle_timeout: Duration) -> listener.Options {
-  listener.Options { idle_timeout, request_read_timeout: 30s, shutdown_timeout: 4s }
+  listener.Options { idle_timeout, request_read_timeout: request_timeout, shutdown_timeout: 4s }
 }
 
 pub fn handle_connection(edit connection: listener.Connection, work_limit: WorkLimit) {
   var session = Session()
+  var request_deadline: MonotonicTime? = none
   loop {
     connection.mark_idle()
-    if next_request(edit connection, session) is some(line) {
+    if next_request(edit connection, session, edit request_deadline) is some(line) {
+      request_deadline = none
       reply = reply_to(line, edit session, work_limit) catch protocol.NotACommand(_) {
         return connection.send("ERR unknown_command\n")
       }
@@ -41,10 +46,29 @@ pub fn handle_connection(edit connection: listener.Connection, work_limit: WorkL
   }
 }
 
-// Waits for a request only if the searches have nothing to do.
-fn next_request(edit connection: listener.Connection, session: Session) -> List<u8>? {
-  if not session.has_work() { return connection.read_line(protocol.max_line_size) }
+// Waits for a request only if the searches have nothing to do. The listener times a request only
+// while it waits for one, so a request that begins to arrive while they work is given `deadline`.
+fn next_request(
+  edit connection: listener.Connection,
+  session: Session,
+  edit deadline: MonotonicTime?,
+) -> List<u8>? {
+  if not session.has_work() and deadline is none {
+    return connection.read_line(protocol.max_line_size)
+  }
 
+  if look_for_line(edit connection) is some(line) { return line }
+  if connection.buffered_size() == 0 { return none }
+
+  now = Clock.monotonic()
+  due = deadline else now + request_timeout
+  deadline = due
+  if now >= due { fail listener.EndReason.idle }
+  if session.has_work() { return none }
+  tasks.limit_waits(due - now, () => connection.read_line(protocol.max_line_size))
+}
+
+fn look_for_line(edit connection: listener.Connection) -> List<u8>? {
   // A client that's waiting for results isn't idle, however long it has been silent.
   idle_timeout = replace(edit connection.idle_timeout, forever)
   line = connection.read_line_or(protocol.max_line_size, no_wakeup, () => true)
