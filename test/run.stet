@@ -1,34 +1,23 @@
 // Checks the built server for what a simulation can't show: real sockets, large inputs, and that
 // slow work holds nobody up.
-import exec
 import net
-import settings
 import tasks
 import server/listener
+import ./driver { ask, expect_line, grid, read_line, ring, with_client }
 
 const loaders = 40
 const compounds_per_loader = 500
 
 fn main() {
-  program = Env.get("PROGRAM") else panic("PROGRAM isn't set")
-  port = settings.port("PORT") else panic("PORT isn't set")
-
-  // With this work limit, a hopeless comparison outlasts the script.
-  flags = ["--listen", "127.0.0.1:{port}", "--work-limit", "1000000000000"]
-  :started(server) = exec.start(exec.any_program(program, flags), exec.Start {
-    output: :pipe,
-    error: :inherit,
-  }) else panic("the server didn't start")
-
-  if Exec.stream(server, :output)?.next() is none { panic("the server didn't start") }
-
+  port = driver.server_port()
+  server = driver.start_server(port)
   check_many_compounds(port)
   check_largest_graph(port)
 
   socket = net.connect("127.0.0.1", port)
   var client = listener.wrap_outgoing(socket.id(), 30s)
   leave_endless_search_running(edit client, port)
-  if exec.stop(server, :term, 10s) is not :exited(0) { panic("the server didn't stop cleanly") }
+  driver.stop_server(server)
   expect_line(edit client, "BYE shutdown")
 }
 
@@ -85,39 +74,6 @@ fn leave_endless_search_running(edit client: listener.Connection, port: net.Port
   client.send("SEARCH u 1 O\nGET wa")
   for line in ["OK", "HIT u 0 water", "DONE u 1 0"] { expect_line(edit client, line) }
   ask(edit client, "ter", "OK O")
-}
-
-fn ring(element: Str, size: Size) -> Text {
-  bonds = List.filled_by(size, i => "{i}-{(i + 1) % size}")
-  "{List.filled(size, element).join(",")}/{bonds.join(",")}"
-}
-
-fn grid(side: Size) -> Text {
-  var bonds = List<Text>()
-  for i in 0..side * side {
-    if i % side > 0 { bonds.push("{i - 1}-{i}") }
-    if i >= side { bonds.push("{i - side}-{i}") }
-  }
-
-  "{List.filled(side * side, "C").join(",")}/{bonds.join(",")}"
-}
-
-fn with_client(port: net.Port, use: fn(edit listener.Connection) fails listener.EndReason) {
-  socket = net.connect("127.0.0.1", port)
-  var client = listener.wrap_outgoing(socket.id(), 30s)
-  use(edit client)
-}
-
-fn ask(edit client: listener.Connection, request: Str, reply: Str) {
-  client.send("{request}\n")
-  expect_line(edit client, reply)
-}
-
-fn read_line(edit client: listener.Connection) -> Text { client.read_line(32 << 10).utf8_lossy() }
-
-fn expect_line(edit client: listener.Connection, expected: Str) {
-  line = read_line(edit client)
-  if line != expected { panic("expected {expected}, but got {line}") }
 }
 
 data Hit { atoms: List<Text>, name: Text }

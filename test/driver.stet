@@ -1,0 +1,59 @@
+// Starts the built server and talks to it, for the scripts.
+import exec
+import net
+import settings
+import server/listener
+
+pub fn server_port() -> net.Port { settings.port("PORT") else panic("PORT isn't set") }
+
+// With this work limit, a hopeless comparison outlasts the script.
+pub fn start_server(port: net.Port) -> exec.Child {
+  program = Env.get("PROGRAM") else panic("PROGRAM isn't set")
+  flags = ["--listen", "127.0.0.1:{port}", "--work-limit", "1000000000000"]
+  :started(server) = exec.start(exec.any_program(program, flags), exec.Start {
+    output: :pipe,
+    error: :inherit,
+  }) else panic("the server didn't start")
+
+  if Exec.stream(server, :output)?.next() is none { panic("the server didn't start") }
+  server
+}
+
+pub fn stop_server(take server: exec.Child) {
+  if exec.stop(server, :term, 10s) is not :exited(0) { panic("the server didn't stop cleanly") }
+}
+
+pub fn ring(element: Str, size: Size) -> Text {
+  bonds = List.filled_by(size, i => "{i}-{(i + 1) % size}")
+  "{List.filled(size, element).join(",")}/{bonds.join(",")}"
+}
+
+pub fn grid(side: Size) -> Text {
+  var bonds = List<Text>()
+  for i in 0..side * side {
+    if i % side > 0 { bonds.push("{i - 1}-{i}") }
+    if i >= side { bonds.push("{i - side}-{i}") }
+  }
+
+  "{List.filled(side * side, "C").join(",")}/{bonds.join(",")}"
+}
+
+pub fn with_client(port: net.Port, use: fn(edit listener.Connection) fails listener.EndReason) {
+  socket = net.connect("127.0.0.1", port)
+  var client = listener.wrap_outgoing(socket.id(), 30s)
+  use(edit client)
+}
+
+pub fn ask(edit client: listener.Connection, request: Str, reply: Str) {
+  client.send("{request}\n")
+  expect_line(edit client, reply)
+}
+
+pub fn read_line(edit client: listener.Connection) -> Text {
+  client.read_line(32 << 10).utf8_lossy()
+}
+
+pub fn expect_line(edit client: listener.Connection, expected: Str) {
+  line = read_line(edit client)
+  if line != expected { panic("expected {expected}, but got {line}") }
+}
