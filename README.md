@@ -93,3 +93,8 @@ The rest is only tested:
 - that the screen discards anything, that easy matches come first, and that a slow search doesn't
   hold up other requests
 - that a confirmed change survives a crash or a power failure
+
+`stet test --scripts` leaves out one test, which fills the real collection. Run it in an empty
+folder, after `stet build` and `stet build slow/full.stet -o tmp/full`:
+
+    PROGRAM=PROJECT/tmp/main PORT=7400 PROJECT/tmp/full

@@ -31,15 +31,41 @@ pub fn Collection.new() -> Collection { Collection {} }
 
 pub type Refusal = name_taken | collection_full | no_such_compound
 
-pub fn Collection.add(edit self, name: Name, take compound: Frozen<Molecule>) {
+// Tests pass a smaller `capacity`.
+pub fn Collection.add(
+  edit self,
+  name: Name,
+  take compound: Frozen<Molecule>,
+  capacity: Size = max_compounds,
+) {
+  claim if (old @compounds).has(name) {
+    fails Refusal.name_taken
+  } else if (old @compounds).size() >= capacity {
+    fails Refusal.collection_full
+  } else {
+    succeeds and identical(@compounds.get(name), some(old compound))
+  }
+
+  claim if fails { identical(self, old self) }
+  claim @differs_only_at(old self, name)
+
   if @compounds.has(name) { fail Refusal.name_taken }
-  if @compounds.size() >= max_compounds { fail Refusal.collection_full }
+  if @compounds.size() >= capacity { fail Refusal.collection_full }
   @compounds.insert(name, compound)
 }
 
 pub fn Collection.remove(edit self, name: Name) {
+  claim succeeds == (old @compounds).has(name)
+  claim not @compounds.has(name) and @differs_only_at(old self, name)
+
   if not @compounds.has(name) { fail Refusal.no_such_compound }
   @compounds.remove(name)
+}
+
+pub spec fn Collection.differs_only_at(self, before: Collection, name: Name) -> Bool {
+  every other: Name {
+    other == name or identical(@compounds.get(other), before.compounds.get(other))
+  }
 }
 
 pub fn Collection.get(self, name: Name) -> Frozen<Molecule> {
