@@ -2,6 +2,7 @@
 // stopped after any step, and resumed later.
 part proofs/comparison
 
+import ./backtracking { is_worth_trying, needs_more_than, next_to_try, position_after }
 import ./molecule { Link, Molecule, is_match }
 import ./plan { Plan, Slot, unfilled_means_absent }
 
@@ -14,20 +15,29 @@ pub type Comparison {
 }
   claim @plan.allows(@compound.value, @placed) and @untried_from >= 0
   claim misses_nothing(@plan.value, @compound.value, @placed, @untried_from)
+  claim is_reached_in(@steps, @plan.value, @compound.value, @placed, @untried_from)
 
 // A match has the compound's atom for each atom of the fragment.
 pub type Progress = found(atoms: List<Int>) | absent | undecided
 
 pub fn Comparison.new(plan: Frozen<Plan>, compound: Frozen<Molecule>) -> Comparison {
   claim identical(result.plan, plan) and identical(result.compound, compound) and result.steps == 0
+  claim result.is_undecided()
 
   Comparison { plan, compound }
 }
 
+pub spec fn Comparison.is_undecided(self) -> Bool {
+  needs_more_than(@plan.value, @compound.value, @steps)
+}
+
 // Goes on until there's an answer, or the comparison has taken `step_limit` steps in all.
 pub fn Comparison.run_until(edit self, step_limit: Size) -> Progress {
+  proved require @is_undecided()
+  claim terminates
   claim if result is :found(atoms) { is_match(@plan.fragment.value, @compound.value, atoms) }
   claim if result is :absent { @compound.lacks(@plan.fragment.value) }
+  claim (result is :undecided) == @is_undecided()
   claim if result is :undecided { @steps >= step_limit }
   claim old @steps <= @steps <= max(old @steps, step_limit)
   claim identical(@plan, old @plan) and identical(@compound, old @compound)
@@ -46,6 +56,8 @@ pub fn Comparison.run_until(edit self, step_limit: Size) -> Progress {
     invariant @plan.allows(@compound.value, @placed)
       and misses_nothing(@plan.value, @compound.value, @placed, @untried_from)
     invariant is_taken.size == links.size and marks(is_taken, @placed)
+    invariant is_reached_in(@steps, @plan.value, @compound.value, @placed, @untried_from)
+      and not position_after(@plan.value, @compound.value, @steps).is_exhausted
 
     if @steps >= step_limit { return :undecided }
     @steps += 1
@@ -75,7 +87,12 @@ pub fn Comparison.run_until(edit self, step_limit: Size) -> Progress {
 // Returns the lowest atom, from `start` on, that's worth trying in a slot. If the slot is tied to
 // an earlier one, only the neighbors of that one's atom are.
 fn next_candidate(slot: Slot, links: [List<Link>], placed: [Int], start: Int) -> Int? {
+  proved require start >= 0
   claim if result is some(atom) { atom >= start }
+  claim every compound: Molecule {
+    if compound.has_links(links) { result == next_to_try(slot, compound, placed, start) }
+  }
+
   claim every compound: Molecule {
     if compound.has_links(links) {
       (result else 0) < links.size and every atom in start..(result else links.size) {
@@ -90,7 +107,7 @@ fn next_candidate(slot: Slot, links: [List<Link>], placed: [Int], start: Int) ->
   neighbors = links[placed[tie.slot]]
   for done, link in neighbors {
     invariant if lowest is some(atom) {
-      atom >= start and any each in neighbors { each.atom == atom }
+      atom >= start and any each in neighbors { each.atom == atom and each.kind == tie.kind }
     }
 
     invariant every each in neighbors[..done] {
@@ -114,6 +131,18 @@ fn fits(slot: Slot, compound: Molecule, links: [List<Link>], placed: [Int], atom
 }
 
 // ## What the claims mean
+
+// Whether this is where plain backtracking stands after that many steps.
+spec fn is_reached_in(
+  steps: Int,
+  plan: Plan,
+  compound: Molecule,
+  placed: [Int],
+  untried_from: Int,
+) -> Bool {
+  at = position_after(plan, compound, steps)
+  at.placed == placed and at.untried_from == untried_from
+}
 
 // Whether `is_taken` is true of just the atoms in `placed`.
 spec fn marks(is_taken: [Bool], placed: [Int]) -> Bool {

@@ -33,6 +33,7 @@ pub type Search {
   claim identical(@screen.fragment, @plan.fragment)
   claim every candidate in @undecided.items() {
     identical(candidate.comparison.plan, @plan)
+      and candidate.comparison.is_undecided()
       and identical(@collection.compounds.get(candidate.name), some(candidate.comparison.compound))
   }
 
