@@ -1,7 +1,8 @@
 // Lets out a search's findings as the client grants credit. The search stays one finding ahead, so
 // a client that has had them all is told so without granting more.
 import ./collection { Name }
-import ./search { Finding, Search }
+import ./query { Finding, Query }
+import ./search { Search }
 
 // One grant, in findings.
 pub type Credit = Int where 0 <= it <= 1_000_000
@@ -22,16 +23,15 @@ pub type Feed {
   claim if @held is some(finding) {
     @search.reported == @sent + [finding.name]
       and not @sent.has(finding.name)
-      and @search.is_right(finding)
+      and @search.query.is_right(finding)
   } else {
     @search.reported == @sent
   }
 
-pub fn Feed.new(take search: Search, credit: Credit) -> Feed {
-  proved require search.reported == []
-  claim result.granted == credit and result.search.asks_same_as(old search)
+pub fn Feed.new(take query: Query, credit: Credit) -> Feed {
+  claim identical(result.search.query, old query) and result.granted == credit and result.sent == []
 
-  Feed { search, granted: credit }
+  Feed { search: Search(query), granted: credit }
 }
 
 pub fn Feed.grant(edit self, credit: Credit) {
@@ -47,7 +47,7 @@ pub fn Feed.is_waiting_for_credit(self) -> Bool {
 pub fn Feed.is_done(self) -> Bool {
   // The client is told that it's done only once it has been sent every compound that has a match.
   claim if result {
-    every name: Name { @sent.has(name) or @search.is_ruled_out(name) }
+    every name: Name { @sent.has(name) or @search.query.is_ruled_out(name) }
   }
 
   @held is none and @search.is_done()
@@ -55,9 +55,9 @@ pub fn Feed.is_done(self) -> Bool {
 
 // Returns a finding to send, if there's one and there's credit for it.
 pub fn Feed.take_turn(edit self) -> Finding? {
-  claim @granted == old @granted and @search.asks_same_as(old @search)
+  claim @granted == old @granted and identical(@search.query, old @search.query)
   claim if result is some(finding) {
-    @search.is_right(finding) and @sent == old @sent + [finding.name]
+    @search.query.is_right(finding) and @sent == old @sent + [finding.name]
   } else {
     @sent == old @sent
   }

@@ -5,7 +5,7 @@ import ./samples
 fn feed_of_four(credit: Credit) -> Feed {
   compounds =
     samples.collection_of([("a", "O"), ("b", "C,C,O"), ("c", "O"), ("d", "O"), ("e", "C")])
-  Feed(Search(compounds, Frozen.of(notation.parse("O")), 2), credit)
+  Feed(Query(compounds, Frozen.of(notation.parse("O")), 2), credit)
 }
 
 fn names_sent(edit feed: Feed) -> Text {

@@ -8,7 +8,7 @@ import tasks
 import server/listener
 import server/saved_state
 import ./collection { database }
-import ./search { WorkLimit }
+import ./query { WorkLimit }
 import ./talk
 
 data Options is cli.Cli {

@@ -31,6 +31,7 @@ pub fn Screen.new(fragment: Frozen<Molecule>) -> Screen {
 pub fn Screen.admits(self, compound: Molecule) -> Bool {
   // The screen never discards a true match.
   claim result or compound.lacks(@fragment.value)
+  claim result == @is_met_by(compound)
 
   prove every atoms: List<Int> {
     if is_match(@fragment.value, compound, atoms) { @is_met_by(compound) }
@@ -55,7 +56,7 @@ fn type_of(graph: Molecule, bond: Bond) -> BondType {
   BondType { kind: bond.kind, lighter: min(a, b), heavier: max(a, b) }
 }
 
-spec fn Screen.is_met_by(self, compound: Molecule) -> Bool {
+pub spec fn Screen.is_met_by(self, compound: Molecule) -> Bool {
   every (element, count) in @atoms { count <= count_atoms(compound, element) }
     and every (bond_type, count) in @bonds { count <= count_bonds(compound, bond_type) }
 }

@@ -1,5 +1,7 @@
 import random
 import ./notation
+import ./plan { Plan }
+import ./query { WorkLimit }
 import ./samples { carbon_grid, carbon_ring, collection_of }
 
 fn findings_of(take search: Search) -> List<Finding> {
@@ -13,7 +15,7 @@ fn findings_of(take search: Search) -> List<Finding> {
 
 // Returns the names in the order they're reported, with a "?" after each that's unchecked.
 fn report(compounds: [(Text, Text)], fragment: Str, work_limit: WorkLimit) -> Text {
-  search = Search(collection_of(compounds), Frozen.of(notation.parse(fragment)), work_limit)
+  search = Search(Query(collection_of(compounds), Frozen.of(notation.parse(fragment)), work_limit))
   findings_of(search)
     .map(finding => "{finding.name}{if finding.verdict is :unchecked { "?" } else { "" }}")
     .join(" ")
@@ -91,7 +93,7 @@ test "a search lists each true match once, whatever the work limit" (seed: u32) 
   fragment = samples.random_graph(edit rng, 4)
   graphs = List.filled_by(rng.below(12), _ => samples.random_graph(edit rng, 6))
   compounds = collection_of(List.filled_by(graphs.size, i => ("{i}", notation.write(graphs[i]))))
-  findings = findings_of(Search(compounds, Frozen.of(fragment), work_limit))
+  findings = findings_of(Search(Query(compounds, Frozen.of(fragment), work_limit)))
 
   for i, graph in graphs {
     match findings.filter(finding => finding.name == "{i}").map(finding => finding.verdict) {

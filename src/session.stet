@@ -1,6 +1,6 @@
 // The searches that one connection has open, and the lines that they send.
 import ./feed { Credit, Feed }
-import ./search { Finding }
+import ./query { Finding }
 
 const max_open_searches = 16
 

@@ -10,7 +10,7 @@ import ./feed { Feed }
 import ./molecule
 import ./notation
 import ./protocol
-import ./search { Search, WorkLimit }
+import ./query { Query, WorkLimit }
 import ./session { SearchRefusal, Session }
 
 // The searches run until either of these is used up. Then their findings are sent, and the next
@@ -111,7 +111,7 @@ fn run(request: protocol.Request, edit session: Session, work_limit: WorkLimit) 
       database.change(rules.no_caller(), (state, _) => state.add(name, compound))
     :remove(name) => database.change(rules.no_caller(), (state, _) => state.remove(name))
     :search(tag, credit, fragment) =>
-      session.open(tag, Feed(Search(database.state(), fragment, work_limit), credit))
+      session.open(tag, Feed(Query(database.state(), fragment, work_limit), credit))
     :more(tag, credit) => session.grant(tag, credit)
     :cancel(tag) => session.cancel(tag)
   }

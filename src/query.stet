@@ -1,0 +1,53 @@
+// What a search was asked, and what a right answer to that is.
+import ./backtracking { needs_more_than }
+import ./collection { Collection, Name }
+import ./molecule { Molecule, is_match }
+import ./plan { Plan }
+import ./screen { Screen }
+
+// The most steps that one comparison may take.
+pub type WorkLimit = Int where 1 <= it <= 1_000_000_000_000
+
+pub type Query {
+  // This is the collection as it was when the search began, so later changes don't disturb it.
+  pub readonly collection: Frozen<Collection>,
+  pub readonly work_limit: WorkLimit,
+  pub readonly screen: Screen,
+  pub readonly plan: Frozen<Plan>,
+}
+  claim identical(@screen.fragment, @plan.fragment)
+
+pub type Verdict = hit(atoms: List<Int>) | unchecked
+pub data Finding { name: Name, verdict: Verdict }
+
+pub fn Query.new(
+  collection: Frozen<Collection>,
+  fragment: Frozen<Molecule>,
+  work_limit: WorkLimit,
+) -> Query {
+  claim identical(result.collection, collection) and identical(result.fragment(), fragment.value)
+  claim result.work_limit == work_limit
+
+  Query { collection, work_limit, screen: Screen(fragment), plan: Frozen.of(Plan(fragment)) }
+}
+
+pub spec fn Query.fragment(self) -> Molecule { @plan.fragment.value }
+
+pub spec fn Query.is_ruled_out(self, name: Name) -> Bool {
+  if @collection.compounds.get(name) is some(compound) { compound.lacks(@fragment()) } else { true }
+}
+
+// Whether the compound passes the screen, and is still undecided after this many steps.
+pub spec fn Query.outlasts(self, name: Name, steps: Int) -> Bool {
+  @collection.compounds.get(name) is some(compound)
+    and @screen.is_met_by(compound.value)
+    and needs_more_than(@plan.value, compound.value, steps)
+}
+
+// A finding names a compound of the collection. It's unchecked exactly if the work limit is too low
+// to decide it, and a hit has a match in it.
+pub spec fn Query.is_right(self, finding: Finding) -> Bool {
+  @collection.compounds.get(finding.name) is some(compound)
+    and (finding.verdict is :unchecked) == @outlasts(finding.name, @work_limit)
+    and if finding.verdict is :hit(atoms) { is_match(@fragment(), compound.value, atoms) }
+}
