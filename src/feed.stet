@@ -23,6 +23,7 @@ pub type Feed {
   claim if @held is some(finding) {
     @search.reported == @sent + [finding.name]
       and not @sent.has(finding.name)
+      and @search.query.may_follow(@sent, finding.name)
       and @search.query.is_right(finding)
   } else {
     @search.reported == @sent
@@ -57,7 +58,9 @@ pub fn Feed.is_done(self) -> Bool {
 pub fn Feed.take_turn(edit self) -> Finding? {
   claim @granted == old @granted and identical(@search.query, old @search.query)
   claim if result is some(finding) {
-    @search.query.is_right(finding) and @sent == old @sent + [finding.name]
+    @search.query.is_right(finding)
+      and @search.query.may_follow(old @sent, finding.name)
+      and @sent == old @sent + [finding.name]
   } else {
     @sent == old @sent
   }

@@ -1,9 +1,12 @@
 // What a search was asked, and what a right answer to that is.
-import ./backtracking { needs_more_than }
+import ./backtracking { answer_stays, needs_more_than }
 import ./collection { Collection, Name }
 import ./molecule { Molecule, is_match }
 import ./plan { Plan }
 import ./screen { Screen }
+
+// Most comparisons take a few hundred steps.
+pub const steps_per_turn = 5_000
 
 // The most steps that one comparison may take.
 pub type WorkLimit = Int where 1 <= it <= 1_000_000_000_000
@@ -44,10 +47,38 @@ pub spec fn Query.outlasts(self, name: Name, steps: Int) -> Bool {
     and needs_more_than(@plan.value, compound.value, steps)
 }
 
+pub proof fn Query.stays_decided(self, name: Name, steps: Int) {
+  require not @outlasts(name, steps)
+  claim every more: Int {
+    if more >= steps { not @outlasts(name, more) }
+  }
+
+  if @collection.compounds.get(name) is some(compound) {
+    prove every more: Int {
+      if more >= steps { not @outlasts(name, more) }
+    } by {
+      if more >= steps { answer_stays(@plan.value, compound.value, steps, more) }
+    }
+  }
+}
+
 // A finding names a compound of the collection. It's unchecked exactly if the work limit is too low
 // to decide it, and a hit has a match in it.
 pub spec fn Query.is_right(self, finding: Finding) -> Bool {
   @collection.compounds.get(finding.name) is some(compound)
     and (finding.verdict is :unchecked) == @outlasts(finding.name, @work_limit)
     and if finding.verdict is :hit(atoms) { is_match(@fragment(), compound.value, atoms) }
+}
+
+// Whether one turn is enough for the compound.
+pub spec fn Query.is_easy(self, name: Name) -> Bool {
+  not @outlasts(name, min(steps_per_turn, @work_limit))
+}
+
+// The easy hits come first, in order of name, and the unchecked compounds come last.
+pub spec fn Query.may_follow(self, earlier: [Name], name: Name) -> Bool {
+  every other in earlier {
+    (if @is_easy(name) { @is_easy(other) and other < name })
+      and (if @outlasts(other, @work_limit) { @outlasts(name, @work_limit) })
+  }
 }

@@ -1,13 +1,9 @@
 // One search of the collection, which advances in short turns. Every compound gets a first turn, in
 // order of name. Those that need more are set aside, and then take turns until each is decided or
 // reaches the work limit. The ones that reached it are listed last.
-import ./backtracking
 import ./collection { Name, comes_after }
 import ./comparison { Comparison }
-import ./query { Finding, Query }
-
-// Most comparisons take a few hundred steps.
-const steps_per_turn = 5_000
+import ./query { Finding, Query, steps_per_turn }
 
 data Candidate { name: Name, comparison: Comparison }
 
@@ -30,6 +26,14 @@ pub type Search {
   }
 
   claim every name in @abandoned.items() { @query.outlasts(name, @query.work_limit) }
+
+  // Only a compound that isn't easy has to wait, and it waits for all the ones that are.
+  claim every candidate in @undecided.items() { not @query.is_easy(candidate.name) }
+  claim every name in @abandoned.items() { not @query.is_easy(name) }
+  claim every name in @reported {
+    (@query.is_easy(name) or @has_begun_all)
+      and if @query.outlasts(name, @query.work_limit) { @has_begun_all and @undecided.is_empty() }
+  }
 
   // A compound is either yet to begin, undecided, abandoned or reported, and never two of those.
   claim @abandoned.items().all_distinct(name => name)
@@ -75,25 +79,36 @@ pub fn Search.take_turn(edit self) -> Finding? {
   claim if result is some(finding) {
     @query.is_right(finding)
       and not (old @reported).has(finding.name)
+      and @query.may_follow(old @reported, finding.name)
       and @reported == old @reported + [finding.name]
   } else {
     @reported == old @reported
   }
 
-  if not @has_begun_all and not @begin_next() { return none }
+  // A turn is short, and no compound gets a second until all have had their first.
+  claim Comparison.run_until.calls.size <= 1
+  claim before Comparison.run_until(begun, step_limit) {
+    step_limit <= min(begun.steps + steps_per_turn, old @query.work_limit)
+      and (begun.steps == 0 or old @has_begun_all)
+  }
 
-  var candidate = @undecided.pop_front() else {
-    name = try @abandoned.pop_front()
-    @reported = proof_only(@reported + [name])
-    return Finding { name, verdict: :unchecked }
+  var candidate = if @has_begun_all {
+    @undecided.pop_front() else return @report_abandoned()
+  } else {
+    (name, compound) = @query.collection.first_after(@last_begun) else {
+      @has_begun_all = true
+      return none
+    }
+
+    @last_begun = name
+    if not @query.screen.admits(compound.value) { return none }
+    Candidate { name, comparison: Comparison(@query.plan, compound) }
   }
 
   edit comparison = candidate.comparison
   match comparison.run_until(min(comparison.steps + steps_per_turn, @query.work_limit)) {
     :found(atoms) => {
-      proof backtracking.answer_stays(
-        @query.plan.value, comparison.compound.value, comparison.steps, @query.work_limit,
-      )
+      proof @query.stays_decided(candidate.name, comparison.steps)
       @reported = proof_only(@reported + [candidate.name])
       return Finding { name: candidate.name, verdict: :hit(atoms) }
     }
@@ -105,18 +120,10 @@ pub fn Search.take_turn(edit self) -> Finding? {
   none
 }
 
-// Moves on to the next compound. If it passes the screen, this puts it ahead of those that were set
-// aside, and returns true.
-fn Search.begin_next(edit self) -> Bool {
-  claim identical(@query, old @query) and @reported == old @reported
+fn Search.report_abandoned(edit self) -> Finding? {
+  proved require @has_begun_all and @undecided.is_empty()
 
-  (name, compound) = @query.collection.first_after(@last_begun) else {
-    @has_begun_all = true
-    return false
-  }
-
-  @last_begun = name
-  if not @query.screen.admits(compound.value) { return false }
-  @undecided.push_front(Candidate { name, comparison: Comparison(@query.plan, compound) })
-  true
+  name = try @abandoned.pop_front()
+  @reported = proof_only(@reported + [name])
+  Finding { name, verdict: :unchecked }
 }
