@@ -91,3 +91,14 @@ pub fn Collection.first_after(self, name: Name?) -> (Name, Frozen<Molecule>)? {
 pub spec fn comes_after(name: Name, earlier: Name?) -> Bool {
   if earlier is some(other) { name > other } else { true }
 }
+
+pub spec fn Collection.count_after(self, name: Name?) -> Int {
+  claim result >= 0
+
+  @compounds.contents().keys().count(other => comes_after(other, name))
+}
+
+pub proof fn Collection.fewer_after(self, name: Name?, next: Name) {
+  require @compounds.has(next), comes_after(next, name)
+  claim @count_after(next) < @count_after(name)
+}

@@ -42,6 +42,8 @@ pub fn Feed.grant(edit self, credit: Credit) {
 }
 
 pub fn Feed.is_waiting_for_credit(self) -> Bool {
+  claim result == (@held is not none and @sent.size == @granted)
+
   @held is not none and @hits_sent + @unchecked_sent == @granted
 }
 
@@ -52,6 +54,12 @@ pub fn Feed.is_done(self) -> Bool {
   }
 
   @held is none and @search.is_done()
+}
+
+pub spec fn Feed.turns_left(self) -> Int {
+  claim result >= 0
+
+  2 * @search.turns_left() + if @held is none { 0 } else { 1 }
 }
 
 // Returns a finding to send, if there's one and there's credit for it.
@@ -67,6 +75,12 @@ pub fn Feed.take_turn(edit self) -> Finding? {
 
   // A finding is held back only for lack of credit.
   claim if result is none and @held is not none { @sent.size == @granted }
+
+  // Given credit, the feed comes to an end.
+  claim terminates
+  claim (old self).is_done()
+    or (old self).is_waiting_for_credit()
+    or @turns_left() < (old self).turns_left()
 
   if @held is none { @held = @search.take_turn() }
   if @is_waiting_for_credit() { return none }

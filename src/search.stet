@@ -73,6 +73,17 @@ pub fn Search.is_done(self) -> Bool {
   @has_begun_all and @undecided.is_empty() and @abandoned.is_empty()
 }
 
+// A limit on the turns that the search still needs. Each compound takes at most one for each step
+// of the work limit, and one more to be reported.
+pub spec fn Search.turns_left(self) -> Int {
+  claim result >= 0
+
+  to_begin = @query.collection.count_after(@last_begun) * (@query.work_limit + 1) + 1
+  (if @has_begun_all { 0 } else { to_begin })
+    + @undecided.items().sum(candidate => @query.work_limit - candidate.comparison.steps + 1)
+    + @abandoned.size
+}
+
 // Works on one compound, and returns what there is to report of it, if anything.
 pub fn Search.take_turn(edit self) -> Finding? {
   claim identical(@query, old @query)
@@ -84,6 +95,10 @@ pub fn Search.take_turn(edit self) -> Finding? {
   } else {
     @reported == old @reported
   }
+
+  // The search ends.
+  claim terminates
+  claim (old self).is_done() or @turns_left() < (old self).turns_left()
 
   // A turn is short, and no compound gets a second until all have had their first.
   claim Comparison.run_until.calls.size <= 1
@@ -100,6 +115,7 @@ pub fn Search.take_turn(edit self) -> Finding? {
       return none
     }
 
+    proof @query.collection.fewer_after(@last_begun, name)
     @last_begun = name
     if not @query.screen.admits(compound.value) { return none }
     Candidate { name, comparison: Comparison(@query.plan, compound) }
