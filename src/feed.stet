@@ -30,7 +30,10 @@ pub type Feed {
   }
 
 pub fn Feed.new(take query: Query, credit: Credit) -> Feed {
-  claim identical(result.search.query, old query) and result.granted == credit and result.sent == []
+  claim identical(result.search.query, old query)
+    and result.granted == credit
+    and result.sent == []
+    and result.hits_sent == 0
 
   Feed { search: Search(query), granted: credit }
 }
@@ -73,14 +76,15 @@ pub fn Feed.take_turn(edit self) -> Finding? {
     @sent == old @sent
   }
 
+  claim @hits_sent
+    == old @hits_sent + if result is some(Finding { verdict: :hit(_), .. }) { 1 } else { 0 }
+
   // A finding is held back only for lack of credit.
   claim if result is none and @held is not none { @sent.size == @granted }
 
   // Given credit, the feed comes to an end.
   claim terminates
-  claim (old self).is_done()
-    or (old self).is_waiting_for_credit()
-    or @turns_left() < (old self).turns_left()
+  claim @is_done() or (old self).is_waiting_for_credit() or @turns_left() < (old self).turns_left()
 
   if @held is none { @held = @search.take_turn() }
   if @is_waiting_for_credit() { return none }

@@ -1,9 +1,10 @@
-// Parses a line into a request. README.md describes the protocol.
+// Parses a line into a request, and writes a search's notices as lines. README.md describes the
+// protocol.
 import ./collection { Name }
 import ./feed { Credit }
 import ./molecule { Molecule }
 import ./notation
-import ./session { Tag }
+import ./transcript { Notice, Tag }
 
 // This holds an ADD with the largest graph and the longest name.
 pub const max_line_size = 32 << 10
@@ -59,4 +60,21 @@ fn parse_tag(word: Str) -> Tag { Tag.of(word) else fail BadArgument.bad_tag }
 fn parse_credit(word: Str) -> Credit {
   number = word.parse_digits(10) else fail BadArgument.bad_credit
   Credit.of(number) else fail BadArgument.bad_credit
+}
+
+pub fn write(notices: [Notice]) -> Text {
+  var lines = ""
+  for notice in notices { lines.add(line_for(notice)) }
+
+  lines
+}
+
+fn line_for(notice: Notice) -> Text {
+  match notice {
+    :finding(tag, finding) => match finding.verdict {
+      :hit(atoms) => "HIT {tag} {atoms.map(atom => "{atom}").join(",")} {finding.name}\n"
+      :unchecked => "UNCHECKED {tag} {finding.name}\n"
+    }
+    :done(tag, hits, unchecked) => "DONE {tag} {hits} {unchecked}\n"
+  }
 }

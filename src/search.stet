@@ -98,7 +98,11 @@ pub fn Search.take_turn(edit self) -> Finding? {
 
   // The search ends.
   claim terminates
-  claim (old self).is_done() or @turns_left() < (old self).turns_left()
+  claim if (old self).is_done() {
+    @is_done() and result is none
+  } else {
+    @turns_left() < (old self).turns_left()
+  }
 
   // A turn is short, and no compound gets a second until all have had their first.
   claim Comparison.run_until.calls.size <= 1

@@ -6,12 +6,12 @@ import tasks
 import server/listener
 import server/rules
 import ./collection { database }
-import ./feed { Feed }
 import ./molecule
 import ./notation
 import ./protocol
 import ./query { Query, WorkLimit }
 import ./session { SearchRefusal, Session }
+import ./transcript { Notice }
 
 // The searches run until either of these is used up. Then their findings are sent, and the next
 // request is read. The time matters for huge graphs, whose turns are slow.
@@ -77,14 +77,18 @@ fn look_for_line(edit connection: listener.Connection) -> List<u8>? {
 }
 
 fn advance_searches(edit connection: listener.Connection, edit session: Session) {
+  connection.send(protocol.write(run_batch(edit session)))
+}
+
+fn run_batch(edit session: Session) -> List<Notice> {
   deadline = Clock.monotonic() + time_per_batch
-  var output = ""
+  var notices = List<Notice>()
   for _ in 0..turns_per_batch {
-    session.take_turns(edit output)
+    notices.append(session.take_turns())
     if not tasks.yield_now() or not session.has_work() or Clock.monotonic() >= deadline { break }
   }
 
-  connection.send(output)
+  notices
 }
 
 fn reply_to(line: [u8], edit session: Session, work_limit: WorkLimit) -> Text {
@@ -111,7 +115,7 @@ fn run(request: protocol.Request, edit session: Session, work_limit: WorkLimit) 
       database.change(rules.no_caller(), (state, _) => state.add(name, compound))
     :remove(name) => database.change(rules.no_caller(), (state, _) => state.remove(name))
     :search(tag, credit, fragment) =>
-      session.open(tag, Feed(Query(database.state(), fragment, work_limit), credit))
+      session.open(tag, Query(database.state(), fragment, work_limit), credit)
     :more(tag, credit) => session.grant(tag, credit)
     :cancel(tag) => session.cancel(tag)
   }
