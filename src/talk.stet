@@ -5,13 +5,14 @@ import net
 import tasks
 import server/listener
 import server/rules
-import ./collection { database }
+import server/saved_state
+import ./collection { Collection, database }
 import ./molecule
 import ./notation
 import ./protocol
 import ./query { Query, WorkLimit }
 import ./session { SearchRefusal, Session }
-import ./transcript { Notice }
+import ./transcript { Notice, as_sent }
 
 // The searches run until either of these is used up. Then their findings are sent, and the next
 // request is read. The time matters for huge graphs, whose turns are slow.
@@ -29,17 +30,26 @@ pub fn listener_options(idle_timeout: Duration) -> listener.Options {
 }
 
 pub fn handle_connection(edit connection: listener.Connection, work_limit: WorkLimit) {
+  // The session changes only in `answer` and `advance_searches`, and each sends what it did before
+  // the other can run.
+  claim never uses Session.open except [reply_to]
+  claim never uses Session.grant except [reply_to]
+  claim never uses Session.cancel except [reply_to]
+  claim never uses reply_to except [answer]
+  claim never uses Session.take_turns except [run_batch]
+  claim never uses run_batch except [advance_searches]
+  claim never uses listener.Connection.send except [answer, advance_searches]
+  claim before answer(_, _, _, limit) { limit == work_limit }
+
   var session = Session()
   var request_deadline: MonotonicTime? = none
   loop {
     connection.mark_idle()
     if next_request(edit connection, session, edit request_deadline) is some(line) {
       request_deadline = none
-      reply = reply_to(line, edit session, work_limit) catch protocol.NotACommand(_) {
-        return connection.send("ERR unknown_command\n")
+      answer(edit connection, line, edit session, work_limit) catch protocol.NotACommand(_) {
+        return
       }
-
-      connection.send("{reply}\n")
     }
 
     if session.has_work() { advance_searches(edit connection, edit session) }
@@ -77,10 +87,19 @@ fn look_for_line(edit connection: listener.Connection) -> List<u8>? {
 }
 
 fn advance_searches(edit connection: listener.Connection, edit session: Session) {
+  claim run_batch.calls.size <= 1 and listener.Connection.send.calls.size <= 1
+  claim if succeeds { listener.Connection.send returned _ }
+  claim before listener.Connection.send(_, bytes) {
+    any run_batch(_) returned notices { bytes == protocol.write(notices).bytes }
+  }
+
   connection.send(protocol.write(run_batch(edit session)))
 }
 
 fn run_batch(edit session: Session) -> List<Notice> {
+  claim session.is_after(old session, as_sent(result))
+  claim Session.take_turns called
+
   deadline = Clock.monotonic() + time_per_batch
   var notices = List<Notice>()
   for _ in 0..turns_per_batch {
@@ -91,7 +110,40 @@ fn run_batch(edit session: Session) -> List<Notice> {
   notices
 }
 
+fn answer(
+  edit connection: listener.Connection,
+  line: [u8],
+  edit session: Session,
+  work_limit: WorkLimit,
+) {
+  claim reply_to.calls.size <= 1 and listener.Connection.send.calls.size <= 1
+  claim if succeeds { listener.Connection.send returned _ }
+  claim before reply_to(asked, _, limit) { asked == line and limit == work_limit }
+  claim before listener.Connection.send(_, bytes) {
+    reply_to failed _ or any reply_to(_, _, _) returned reply { bytes == reply.bytes + ['\n'] }
+  }
+
+  reply = reply_to(line, edit session, work_limit) catch protocol.NotACommand(failure) {
+    connection.send("ERR unknown_command\n")
+    fail failure
+  }
+
+  connection.send("{reply}\n")
+}
+
 fn reply_to(line: [u8], edit session: Session, work_limit: WorkLimit) -> Text {
+  // The session follows a request if the reply is OK, and otherwise stays as it was.
+  claim if succeeds and result == "OK" {
+    any protocol.parse(_) returned request {
+      has_followed(request, old session, session, work_limit)
+    }
+  } else {
+    identical(session, old session)
+  }
+
+  claim before protocol.parse(parsed) { parsed == line }
+  claim if succeeds and result == "OK" { run returned _ }
+
   run(protocol.parse(line), edit session, work_limit) catch e {
     match e {
       protocol.NotACommand(failure) => fail failure
@@ -109,6 +161,28 @@ fn reply_to(line: [u8], edit session: Session, work_limit: WorkLimit) -> Text {
 }
 
 fn run(request: protocol.Request, edit session: Session, work_limit: WorkLimit) -> Text {
+  claim if succeeds {
+    has_followed(request, old session, session, work_limit)
+  } else {
+    identical(session, old session)
+  }
+
+  claim if succeeds and request is not :get(_) { result == "OK" }
+
+  // A change is confirmed only after the store has saved it.
+  claim if succeeds and request is :add(_, _) | :remove(_) {
+    saved_state.Database.change returned _
+  }
+
+  claim before Collection.add(_, added, graph, capacity) {
+    request is :add(name, compound)
+      and added == name
+      and identical(graph, compound)
+      and capacity == 1_000_000
+  }
+
+  claim before Collection.remove(_, removed) { request is :remove(name) and removed == name }
+
   match request {
     :get(name) => return "OK {notation.write(database.state().get(name).value)}"
     :add(name, compound) =>
@@ -121,6 +195,24 @@ fn run(request: protocol.Request, edit session: Session, work_limit: WorkLimit) 
   }
 
   "OK"
+}
+
+// Whether the session has recorded just what the request asked of its searches.
+spec fn has_followed(
+  request: protocol.Request,
+  before: Session,
+  after: Session,
+  work_limit: WorkLimit,
+) -> Bool {
+  match request {
+    :add(_, _) | :remove(_) | :get(_) => identical(after, before)
+    :search(tag, credit, fragment) => after.events.last() is some(:opened(_, query, _))
+      and after.is_after(before, [:opened(tag, query, credit)])
+      and identical(query.fragment(), fragment.value)
+      and query.work_limit == work_limit
+    :more(tag, credit) => after.is_after(before, [:granted(tag, credit)])
+    :cancel(tag) => after.is_after(before, [:canceled(tag)])
+  }
 }
 
 pub fn send_goodbye(socket: net.Conn, reason: listener.EndReason) {
