@@ -36,8 +36,10 @@ pub fn Query.new(
 
 pub spec fn Query.fragment(self) -> Molecule { @plan.fragment.value }
 
+// Whether the compound doesn't contain the fragment, and the work limit is enough to find that out.
 pub spec fn Query.is_ruled_out(self, name: Name) -> Bool {
-  if @collection.compounds.get(name) is some(compound) { compound.lacks(@fragment()) } else { true }
+  compound = @collection.compounds.get(name) else return true
+  compound.lacks(@fragment()) and not @outlasts(name, @work_limit)
 }
 
 // Whether the compound passes the screen, and is still undecided after this many steps.

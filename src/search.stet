@@ -65,7 +65,7 @@ pub fn Search.new(take query: Query) -> Search {
 }
 
 pub fn Search.is_done(self) -> Bool {
-  // No compound that contains the fragment is left out.
+  // No compound that contains the fragment, or that was abandoned, is left out.
   claim if result {
     every name: Name { @reported.has(name) or @query.is_ruled_out(name) }
   }
@@ -132,7 +132,9 @@ pub fn Search.take_turn(edit self) -> Finding? {
       @reported = proof_only(@reported + [candidate.name])
       return Finding { name: candidate.name, verdict: :hit(atoms) }
     }
-    :absent => {}
+    :absent => {
+      proof @query.stays_decided(candidate.name, comparison.steps)
+    }
     :undecided if comparison.steps >= @query.work_limit => @abandoned.push_back(candidate.name)
     :undecided => @undecided.push_back(candidate)
   }
