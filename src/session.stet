@@ -44,7 +44,6 @@ pub fn Session.open(edit self, tag: Tag, take query: Query, credit: Credit) {
 
   if @feeds.has(tag) { fail SearchRefusal.tag_in_use }
   if @feeds.size >= max_open_searches { fail SearchRefusal.too_many_searches }
-  proof after_event(@events, :opened(tag, query, credit))
   @events = proof_only(@events + [Event.opened(tag, query, credit)])
   @feeds[tag] = Feed(query, credit)
 }
@@ -59,7 +58,6 @@ pub fn Session.grant(edit self, tag: Tag, credit: Credit) {
 
   edit feed = @feeds.get(tag) else fail SearchRefusal.no_such_search
   feed.grant(credit)
-  proof after_event(@events, :granted(tag, credit))
   @events = proof_only(@events + [Event.granted(tag, credit)])
 }
 
@@ -68,7 +66,6 @@ pub fn Session.cancel(edit self, tag: Tag) {
   claim if succeeds { @is_after(old self, [:canceled(tag)]) } else { identical(self, old self) }
 
   if @feeds.swap_remove(tag) is none { fail SearchRefusal.no_such_search }
-  proof after_event(@events, :canceled(tag))
   @events = proof_only(@events + [Event.canceled(tag)])
 }
 
