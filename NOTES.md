@@ -14,11 +14,14 @@
 1. Every hit maps my fragment onto distinct atoms of the compound, with the right elements and bonds.
 2. The quick screen never discards a compound that contains my fragment.
 3. When a search is done, every compound that contains my fragment has been listed, as a hit or, if it
-   was abandoned at the work limit, as unchecked.
+   was abandoned at the work limit, as unchecked. Every abandoned compound is listed, and no other is
+   called unchecked.
 4. No compound appears twice in one search.
 5. I'm never sent more results than I've granted credit for.
 6. A stubborn compound doesn't hold up the easy matches behind it, or anybody's other requests.
-7. A compound that the server said it added is still there after a crash.
+7. A compound that the server said it added is still there after a crash, and one that it said it
+   removed is still gone.
+8. A search that I keep granting credit to ends. Nothing of it follows its `DONE` or my `CANCEL`.
 
 ## Other rules
 - The compound may have more bonds among the matched atoms than the fragment has, so a chain is found
@@ -33,5 +36,5 @@
   since been removed or replaced, while `GET` shows the collection as it is now.
 - A search that's out of credit works until it has one more result, and then waits.
 - Closing the connection, or just its sending side, cancels its searches.
-- A request has 30 seconds to arrive in full, and a client that reads nothing for a minute while
-  output is waiting is disconnected.
+- A request has 30 seconds to arrive in full, even while a search is working, or the client gets
+  `BYE idle`. A client that reads nothing for a minute while output is waiting is disconnected.

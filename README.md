@@ -75,24 +75,50 @@ credits. A connection has up to 16 open searches, and the collection 1,000,000 c
 searching all of them took 1 to 13 seconds. The first twenty hits came within 20 ms.
 
 ## What's proved
-These hold for every fragment, collection and work limit. A match is defined by `is_match` in
-src/molecule.stet.
+These hold for every fragment, collection and work limit, and every order of requests. A match is
+defined by `is_match` in src/molecule.stet, a step in src/backtracking.stet, and what a client may be
+sent in src/transcript.stet.
+
+**Results**
 - Every hit names a compound of the collection, and maps the fragment onto distinct atoms of it, with
   the right elements and bonds.
 - The quick screen never discards a true match, and nor does the comparison.
-- When a search is done, it has given out every compound that contains the fragment, as a hit or as
-  unchecked.
-- No search gives out a compound twice, or more results than it has credit for.
+- When a search is done, it has listed every compound that contains the fragment, and every one that
+  was abandoned. No compound appears twice.
+- A compound is unchecked exactly if it passes the screen, and backtracking has no answer for it
+  within the work limit. Backtracking never takes more steps than trying every map would.
+- The hits that take one turn come first, in order of name, and the unchecked compounds come last.
 
-The proofs cover a search from its parsed fragment to the results that it gives out (src/feed.stet),
-and assume that the library's store works as it says.
+**Progress**
+- A turn takes at most 5,000 steps, and no compound gets a second until all have had their first.
+- A search that has credit ends after a finite number of turns, and each round gives every search on
+  the connection a turn. The searches count as resting only when each has a result and no credit.
 
-The rest is only tested:
-- reading requests and graphs, passing each grant to the right search, and writing results as lines
-- that a search finishes, and that a compound is unchecked only if it used the whole work limit
-- that the screen discards anything, that easy matches come first, and that a slow search doesn't
-  hold up other requests
-- that a confirmed change survives a crash or a power failure
+**Conversations**
+- An accepted `SEARCH`, `MORE` or `CANCEL` applies to the tag that it names, with the credit and the
+  fragment that it gives. A refused request leaves the searches as they were.
+- Each result goes out under its own search's tag, and only with credit that was granted to that one.
+- `DONE` comes once and last, with the right counts. Nothing of a search follows its `CANCEL`.
+- `ADD` and `REMOVE` change only the compound that they name, and get `OK` only after the store has
+  accepted the change. An `ADD` is refused if the name is taken or the collection is full.
+
+The proofs reach from a parsed request to the notices that are handed over to be written and sent.
+They assume that the library's store works as it says, and they don't rule out a panic, which would
+end the connection.
+
+## What's only tested
+- Reading requests and graphs, writing notices as lines, and which reason an `ERR` gives.
+- That the `--work-limit` flag reaches each connection, that a search is given the collection as it
+  is at that moment, and that `GET` shows it.
+- That the connection's loop answers every request and keeps giving its searches turns, and that a
+  slow search doesn't hold up other requests. Random conversations are checked line by line against
+  a model (src/conversation.tests).
+- That the screen discards anything, and the order among the postponed hits and among the unchecked.
+- That a confirmed `ADD` or `REMOVE` survives a crash or a power failure.
+- The timeouts, the limits on a line and a graph, and that closing a connection ends its searches.
+  The script for that last one, test/closing.stet, needs Linux.
+
+Names, tags, credits and the shape of a graph are checked at run time, as they're read.
 
 `stet test --scripts` leaves out one test, which fills the real collection. Run it in an empty
 folder, after `stet build` and `stet build slow/full.stet -o tmp/full`:
