@@ -86,7 +86,8 @@ sent in src/transcript.stet.
 - When a search is done, it has listed every compound that contains the fragment, and every one that
   was abandoned. No compound appears twice.
 - A compound is unchecked exactly if it passes the screen, and backtracking has no answer for it
-  within the work limit. Backtracking never takes more steps than trying every map would.
+  within the work limit. Backtracking never takes more steps than trying every atom of the compound
+  for every atom of the fragment, in every combination.
 - The hits that take one turn come first, in order of name, and the unchecked compounds come last.
 
 **Progress**
