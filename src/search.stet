@@ -5,10 +5,15 @@ import ./collection { Name, comes_after }
 import ./comparison { Comparison }
 import ./query { Finding, Query, steps_per_turn }
 
+// About how many steps the rest of a turn's work is worth.
+const effort_per_turn = 20
+const effort_per_atom = 2  // To screen a compound, and again to set up its comparison.
+
 data Candidate { name: Name, comparison: Comparison }
 
 pub type Search {
   pub readonly query: Query,
+  pub readonly effort: Size = 0,  // What its turns have cost so far, in steps.
   last_begun: Name? = none,
   has_begun_all: Bool = false,
   undecided: Deque<Candidate> = Deque(),  // The first of these gets the next turn.
@@ -111,6 +116,10 @@ pub fn Search.take_turn(edit self) -> Finding? {
       and (begun.steps == 0 or old @has_begun_all)
   }
 
+  // Every turn counts for something, and none for much more than its steps.
+  claim old @effort < @effort <= old @effort + steps_per_turn + 4_020
+
+  @effort += effort_per_turn
   var candidate = if @has_begun_all {
     @undecided.pop_front() else return @report_abandoned()
   } else {
@@ -121,12 +130,17 @@ pub fn Search.take_turn(edit self) -> Finding? {
 
     proof @query.collection.fewer_after(@last_begun, name)
     @last_begun = name
+    @effort += effort_per_atom * compound.atoms.size
     if not @query.screen.admits(compound.value) { return none }
     Candidate { name, comparison: Comparison(@query.plan, compound) }
   }
 
   edit comparison = candidate.comparison
-  match comparison.run_until(min(comparison.steps + steps_per_turn, @query.work_limit)) {
+  steps_before = comparison.steps
+  progress = comparison.run_until(min(steps_before + steps_per_turn, @query.work_limit))
+  @effort += effort_per_atom * comparison.compound.atoms.size + comparison.steps - steps_before
+
+  match progress {
     :found(atoms) => {
       proof @query.stays_decided(candidate.name, comparison.steps)
       @reported = proof_only(@reported + [candidate.name])

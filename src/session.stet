@@ -87,6 +87,12 @@ pub fn Session.take_turns(edit self) -> List<Notice> {
       and (before.is_waiting_for_credit() or feed.turns_left() < before.turns_left())
   }
 
+  // No search is held up by what the others' turns cost. Each gets about as much work done as any
+  // other, unless it runs out of credit or ends.
+  claim every tag, feed in @feeds {
+    (old @feeds).get(tag) is some(before) and has_had_share(feed, before)
+  }
+
   var notices = List<Notice>()
   for at in 0..@feeds.size {
     invariant is_lawful(@events) and identical(@events, old @events + as_sent(notices))
@@ -108,6 +114,11 @@ pub fn Session.take_turns(edit self) -> List<Notice> {
 
   @feeds.retain((_, feed) => not feed.is_done())
   notices
+}
+
+spec fn has_had_share(feed: Feed, before: Feed) -> Bool {
+  spent = feed.search.effort - before.search.effort
+  (spent >= 5_000 or feed.is_waiting_for_credit() or feed.is_done()) and spent < 14_020
 }
 
 spec fn agrees_after_turn(feed: Feed, known: Account?) -> Bool {

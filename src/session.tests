@@ -28,3 +28,27 @@ test "a quick search isn't held up by a stubborn one on the same connection" {
 
   expect notices == [:done("quick", 0, 0)]
 }
+
+type Neighbors = Int where 0 <= it <= 15
+type SmallCompounds = Int where 0 <= it <= 400
+
+table Quick    | fragment: Str {
+  screened_out | "N"
+  found        | "C,O/0-1"
+}
+
+// A round gives each stubborn search 5,000 steps, which is time enough for over a hundred small
+// compounds. This counts rounds, so it doesn't rely on the search's own measure of its effort.
+test "each round gets a quick search through many compounds, whatever runs beside it" (
+  neighbors: Neighbors,
+  small_compounds: SmallCompounds,
+  quick: Quick,
+) {
+  compounds = library(small_compounds)
+  var session = Session()
+  for i in 0..neighbors { session.begin("stubborn-{i}", compounds, carbon_ring(13)) }
+  session.begin("quick", compounds, quick.fragment)
+
+  for _ in 0..=small_compounds / 100 { _ = session.take_turns() }
+  expect not session.feeds.has("quick")
+}
