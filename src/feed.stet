@@ -82,6 +82,8 @@ pub fn Feed.take_turn(edit self) -> Finding? {
   // A finding is held back only for lack of credit.
   claim if result is none and @held is not none { @sent.size == @granted }
 
+  claim old @search.effort <= @search.effort <= old @search.effort + 9_080
+
   // Given credit, the feed comes to an end.
   claim terminates
   claim @is_done() or (old self).is_waiting_for_credit() or @turns_left() < (old self).turns_left()

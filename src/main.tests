@@ -341,12 +341,13 @@ type Turn = burst(Caller, Burst) | reconnect(Caller)
 type Turns = List<Turn> where it.size <= 12
 
 // A burst is sent all at once. The compounds that match nothing make a search last for several
-// batches of turns, so that a grant or a CANCEL can reach one that's still working.
+// rounds, so that a grant or a CANCEL can reach one that's still working.
 fn check_conversation(turns: [Turn]) {
   settings = ["--listen", "127.0.0.1:8090", "--work-limit", "{conversation.work_limit}"]
   scenarios.run(main, settings: settings.map(setting => setting[..]), () => {
-    padding = List.filled_by(140, i => "ADD S {if i < 70 { "f" } else { "p" }}{i}\n")
-    expect send("curator", padding.join("")) == "OK\n".repeat(140)
+    sulfur = List.filled(30, "S").join(",")
+    padding = List.filled_by(140, i => "ADD {sulfur} {if i < 70 { "f" } else { "p" }}{i}\n")
+    for group in padding.chunks(35) { expect send("curator", group.join("")) == "OK\n".repeat(35) }
 
     var compounds = Compounds(), clients = [Client(), Client()]
     opening =

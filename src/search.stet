@@ -7,7 +7,8 @@ import ./query { Finding, Query, steps_per_turn }
 
 // About how many steps the rest of a turn's work is worth.
 const effort_per_turn = 20
-const effort_per_atom = 2  // To screen a compound, and again to set up its comparison.
+const effort_per_atom = 2      // To screen a compound, and again to set up its comparison.
+const effort_per_finding = 60  // This also keeps what one round sends small.
 
 data Candidate { name: Name, comparison: Comparison }
 
@@ -117,7 +118,7 @@ pub fn Search.take_turn(edit self) -> Finding? {
   }
 
   // Every turn counts for something, and none for much more than its steps.
-  claim old @effort < @effort <= old @effort + steps_per_turn + 4_020
+  claim old @effort < @effort <= old @effort + steps_per_turn + 4_080
 
   @effort += effort_per_turn
   var candidate = if @has_begun_all {
@@ -143,6 +144,7 @@ pub fn Search.take_turn(edit self) -> Finding? {
   match progress {
     :found(atoms) => {
       proof @query.stays_decided(candidate.name, comparison.steps)
+      @effort += effort_per_finding
       @reported = proof_only(@reported + [candidate.name])
       return Finding { name: candidate.name, verdict: :hit(atoms) }
     }
@@ -160,6 +162,7 @@ fn Search.report_abandoned(edit self) -> Finding? {
   proved require @has_begun_all and @undecided.is_empty()
 
   name = try @abandoned.pop_front()
+  @effort += effort_per_finding
   @reported = proof_only(@reported + [name])
   Finding { name, verdict: :unchecked }
 }

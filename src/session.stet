@@ -1,6 +1,6 @@
 // The searches that one connection has open, and the notices that they send.
 import ./feed { Credit, Feed }
-import ./query { Query }
+import ./query { Query, steps_per_turn }
 import ./transcript { Account, Event, Notice, Tag, account_of, after_event, as_sent, is_lawful }
 
 const max_open_searches = 16
@@ -76,7 +76,8 @@ pub fn Session.has_work(self) -> Bool {
   @feeds.any((_, feed) => not feed.is_waiting_for_credit())
 }
 
-// Gives each search a turn, and returns what they have for the client.
+// Runs one round, in which each search takes its share of turns. Returns what they have for the
+// client.
 pub fn Session.take_turns(edit self) -> List<Notice> {
   claim @is_after(old self, as_sent(result))
 
@@ -106,10 +107,11 @@ pub fn Session.take_turns(edit self) -> List<Notice> {
 
     invariant every i in 0..at {
       has_gained(@feeds.value_at(i), (old @feeds).value_at(i))
+        and has_had_share(@feeds.value_at(i), (old @feeds).value_at(i))
         and agrees_after_turn(@feeds.value_at(i), account_of(@events, @feeds.key_at(i)))
     }
 
-    take_turn(@feeds.key_at(at), edit @feeds.value_at(at), edit notices, edit @events)
+    take_share(@feeds.key_at(at), edit @feeds.value_at(at), edit notices, edit @events)
   }
 
   @feeds.retain((_, feed) => not feed.is_done())
@@ -118,7 +120,7 @@ pub fn Session.take_turns(edit self) -> List<Notice> {
 
 spec fn has_had_share(feed: Feed, before: Feed) -> Bool {
   spent = feed.search.effort - before.search.effort
-  (spent >= 5_000 or feed.is_waiting_for_credit() or feed.is_done()) and spent < 14_020
+  (spent >= 5_000 or feed.is_waiting_for_credit() or feed.is_done()) and spent < 14_080
 }
 
 spec fn agrees_after_turn(feed: Feed, known: Account?) -> Bool {
@@ -129,7 +131,8 @@ spec fn has_gained(feed: Feed, before: Feed) -> Bool {
   feed.is_done() or before.is_waiting_for_credit() or feed.turns_left() < before.turns_left()
 }
 
-fn take_turn(
+// A stubborn comparison uses up a search's share in one turn, and easy compounds take dozens.
+fn take_share(
   tag: Tag,
   edit feed: Feed,
   edit notices: List<Notice>,
@@ -143,9 +146,24 @@ fn take_turn(
 
   claim (old notices).is_prefix_of(notices)
     and identical(events, old events + as_sent(notices[old notices.size..]))
-  claim has_gained(feed, old feed)
+  claim has_gained(feed, old feed) and has_had_share(feed, old feed)
 
-  if feed.take_turn() is some(finding) { post(:finding(tag, finding), edit notices, edit events) }
+  share_end = feed.search.effort + steps_per_turn
+  while feed.search.effort < share_end and not feed.is_done() and not feed.is_waiting_for_credit() {
+    invariant is_lawful(events) and agrees(feed, account_of(events, tag))
+    invariant every other: Tag {
+      other == tag or identical(account_of(events, other), account_of(old events, other))
+    }
+
+    invariant (old notices).is_prefix_of(notices)
+      and identical(events, old events + as_sent(notices[old notices.size..]))
+    invariant identical(feed, old feed) or has_gained(feed, old feed)
+    invariant feed.search.effort - old feed.search.effort < 14_080
+    decreases if feed.is_done() { 0 } else { feed.turns_left() + 1 }
+
+    if feed.take_turn() is some(finding) { post(:finding(tag, finding), edit notices, edit events) }
+  }
+
   if feed.is_done() {
     post(:done(tag, feed.hits_sent, feed.unchecked_sent), edit notices, edit events)
   }

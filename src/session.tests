@@ -37,7 +37,7 @@ table Quick    | fragment: Str {
   found        | "C,O/0-1"
 }
 
-// A round gives each stubborn search 5,000 steps, which is time enough for over a hundred small
+// A round gives each stubborn search 5,000 steps, which is time enough for dozens of small
 // compounds. This counts rounds, so it doesn't rely on the search's own measure of its effort.
 test "each round gets a quick search through many compounds, whatever runs beside it" (
   neighbors: Neighbors,
@@ -49,6 +49,6 @@ test "each round gets a quick search through many compounds, whatever runs besid
   for i in 0..neighbors { session.begin("stubborn-{i}", compounds, carbon_ring(13)) }
   session.begin("quick", compounds, quick.fragment)
 
-  for _ in 0..=small_compounds / 100 { _ = session.take_turns() }
+  for _ in 0..=small_compounds / 40 { _ = session.take_turns() }
   expect not session.feeds.has("quick")
 }

@@ -14,11 +14,6 @@ import ./query { Query, WorkLimit }
 import ./session { SearchRefusal, Session }
 import ./transcript { Notice, as_sent }
 
-// The searches run until either of these is used up. Then their findings are sent, and the next
-// request is read. The time matters for huge graphs, whose turns are slow.
-const turns_per_batch = 64
-const time_per_batch = 2ms
-
 // How long a request may take to arrive.
 const request_timeout = 30s
 
@@ -36,8 +31,7 @@ pub fn handle_connection(edit connection: listener.Connection, work_limit: WorkL
   claim never uses Session.grant except [reply_to]
   claim never uses Session.cancel except [reply_to]
   claim never uses reply_to except [answer]
-  claim never uses Session.take_turns except [run_batch]
-  claim never uses run_batch except [advance_searches]
+  claim never uses Session.take_turns except [advance_searches]
   claim never uses listener.Connection.send except [answer, advance_searches]
   claim before answer(_, _, _, limit) { limit == work_limit }
 
@@ -87,27 +81,14 @@ fn look_for_line(edit connection: listener.Connection) -> List<u8>? {
 }
 
 fn advance_searches(edit connection: listener.Connection, edit session: Session) {
-  claim run_batch.calls.size <= 1 and listener.Connection.send.calls.size <= 1
+  claim Session.take_turns.calls.size == 1 and listener.Connection.send.calls.size <= 1
   claim if succeeds { listener.Connection.send returned _ }
   claim before listener.Connection.send(_, bytes) {
-    any run_batch(_) returned notices { bytes == protocol.write(notices).bytes }
+    any Session.take_turns(_) returned notices { bytes == protocol.write(notices).bytes }
   }
 
-  connection.send(protocol.write(run_batch(edit session)))
-}
-
-fn run_batch(edit session: Session) -> List<Notice> {
-  claim session.is_after(old session, as_sent(result))
-  claim Session.take_turns called
-
-  deadline = Clock.monotonic() + time_per_batch
-  var notices = List<Notice>()
-  for _ in 0..turns_per_batch {
-    notices.append(session.take_turns())
-    if not tasks.yield_now() or not session.has_work() or Clock.monotonic() >= deadline { break }
-  }
-
-  notices
+  connection.send(protocol.write(session.take_turns()))
+  _ = tasks.yield_now()  // If this task was canceled, its next read fails.
 }
 
 fn answer(
