@@ -38,7 +38,7 @@ pub fn grid(side: Size) -> Text {
   "{List.filled(side * side, "C").join(",")}/{bonds.join(",")}"
 }
 
-pub fn with_client(port: net.Port, use: fn(edit listener.Connection) fails listener.EndReason) {
+pub fn with_client<E>(port: net.Port, use: fn(edit listener.Connection) fails E) {
   socket = net.connect("127.0.0.1", port)
   var client = listener.wrap_outgoing(socket.id(), 30s)
   use(edit client)

@@ -4,23 +4,48 @@ import server/listener
 import ./driver { ask, expect_line, grid, read_line, ring, with_client }
 
 const burst_size = 20_000
+const small_compounds = 2_000
+
+type Job = lookups | grants | bad_requests | quick_searches
 
 fn main() {
   port = driver.server_port()
   server = driver.start_server(port)
   with_client(port, client => {
     ask(edit client, "ADD {grid(20)} grid", "OK")
-    ask(edit client, "ADD O water", "OK")
     ask(edit client, "ADD {ring("C", 101)} zigzag ring", "OK")
-
-    alone = time_lookups(edit client)
-    begin_endless_searches(edit client, 1)
-    if every _ in 0..10 { time_lookups(edit client) > alone * 10 + 50ms } {
-      panic("a stubborn search held up the lookups, which take {alone} alone")
-    }
+    for i in 0..small_compounds { ask(edit client, "ADD O water {i}", "OK") }
   })
 
+  for job in Job.all {
+    for searches in [1, 15] {
+      with_client(port, client => {
+        alone = time_of(job, edit client)
+        begin_endless_searches(edit client, searches)
+        expect_share(job, edit client, alone, searches)
+      })
+
+      with_client(port, client => {
+        alone = time_of(job, edit client)
+        with_client(port, other => {
+          begin_endless_searches(edit other, searches)
+          expect_share(job, edit client, alone, searches)
+        })
+      })
+    }
+  }
+
   driver.stop_server(server)
+}
+
+// With an equal share, a job takes as long again for each search beside it. The margin and the
+// repeats allow for a busy machine.
+fn expect_share(job: Job, edit client: listener.Connection, alone: Duration, searches: Size) {
+  limit = alone * (searches + 1) * 5 + 50ms
+  if any _ in 0..10 { time_of(job, edit client) <= limit } { return }
+
+  Log.line("{job.name} took {alone} alone, and over {limit} beside {searches} searches")
+  panic("stubborn searches held up other work")
 }
 
 // The ring's name comes last, so a search that has found it has only the grid left. A grid has no
@@ -32,10 +57,26 @@ fn begin_endless_searches(edit client: listener.Connection, count: Size) {
   }
 }
 
-fn time_lookups(edit client: listener.Connection) -> Duration {
+fn time_of(job: Job, edit client: listener.Connection) -> Duration {
   began = Clock.monotonic()
-  client.send("GET water\n".repeat(burst_size))
-  for _ in 0..burst_size { expect_line(edit client, "OK O") }
+  match job {
+    :lookups => send_burst(edit client, "GET water 0", "OK O")
+    :bad_requests => send_burst(edit client, "ADD Q quinine", "ERR unknown_element")
+    :grants => {
+      ask(edit client, "SEARCH s 0 O", "OK")
+      send_burst(edit client, "MORE s 0", "OK")
+      ask(edit client, "CANCEL s", "OK")
+    }
+    :quick_searches => for _ in 0..20 {
+      ask(edit client, "SEARCH s 1 N", "OK")
+      expect_line(edit client, "DONE s 0 0")
+    }
+  }
 
   Clock.monotonic() - began
+}
+
+fn send_burst(edit client: listener.Connection, request: Str, reply: Str) {
+  client.send("{request}\n".repeat(burst_size))
+  for _ in 0..burst_size { expect_line(edit client, reply) }
 }
