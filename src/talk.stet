@@ -37,6 +37,7 @@ pub fn handle_connection(edit connection: listener.Connection, work_limit: WorkL
 
   var session = Session()
   var request_deadline: MonotonicTime? = none
+  var next_round = Clock.monotonic()
   loop {
     connection.mark_idle()
     if next_request(edit connection, session, edit request_deadline) is some(line) {
@@ -44,9 +45,15 @@ pub fn handle_connection(edit connection: listener.Connection, work_limit: WorkL
       answer(edit connection, line, edit session, work_limit) catch protocol.NotACommand(_) {
         return
       }
+
+      if Clock.monotonic() < next_round { continue }
     }
 
-    if session.has_work() { advance_searches(edit connection, edit session) }
+    if session.has_work() {
+      // The requests that are waiting get as much time as the searches have just had.
+      round_time = advance_searches(edit connection, edit session)
+      next_round = Clock.monotonic() + round_time
+    }
   }
 }
 
@@ -80,15 +87,21 @@ fn look_for_line(edit connection: listener.Connection) -> List<u8>? {
   line
 }
 
-fn advance_searches(edit connection: listener.Connection, edit session: Session) {
+// Runs one round, and returns how long it took, apart from sending what it found.
+fn advance_searches(edit connection: listener.Connection, edit session: Session) -> Duration {
   claim Session.take_turns.calls.size == 1 and listener.Connection.send.calls.size <= 1
   claim if succeeds { listener.Connection.send returned _ }
   claim before listener.Connection.send(_, bytes) {
     any Session.take_turns(_) returned notices { bytes == protocol.write(notices).bytes }
   }
 
-  connection.send(protocol.write(session.take_turns()))
+  began = Clock.monotonic()
+  notices = session.take_turns()
+  round_time = Clock.monotonic() - began
+
+  connection.send(protocol.write(notices))
   _ = tasks.yield_now()  // If this task was canceled, its next read fails.
+  round_time
 }
 
 fn answer(
