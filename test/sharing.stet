@@ -1,5 +1,6 @@
 // Checks that stubborn searches take no more than their share of the built server's time. A
 // simulation can't show that, since work takes no time there.
+import net
 import server/listener
 import ./driver { ask, expect_line, grid, read_line, ring, with_client }
 
@@ -17,6 +18,7 @@ fn main() {
     for i in 0..small_compounds { ask(edit client, "ADD O water {i}", "OK") }
   })
 
+  check_newcomers(port, 100)
   for job in Job.all {
     for searches in [1, 15] {
       with_client(port, client => {
@@ -36,6 +38,20 @@ fn main() {
   }
 
   driver.stop_server(server)
+}
+
+// One client after another connects, and leaves a stubborn search running.
+fn check_newcomers(port: net.Port, count: Size) {
+  if count == 0 { return }
+
+  began = Clock.monotonic()
+  socket = net.connect("127.0.0.1", port)
+  var client = listener.wrap_outgoing(socket.id(), 30s)
+  ask(edit client, "SEARCH s 0 {ring("C", 99)}", "OK")
+  if Clock.monotonic() - began > 3s { panic("stubborn searches held up a new client") }
+
+  check_newcomers(port, count - 1)
+  ask(edit client, "CANCEL s", "OK")
 }
 
 // With an equal share, a job takes as long again for each search beside it. The margin and the
