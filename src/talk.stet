@@ -21,7 +21,12 @@ const request_timeout = 30s
 const no_wakeup = tasks.Notify.new()
 
 pub fn listener_options(idle_timeout: Duration) -> listener.Options {
-  listener.Options { idle_timeout, request_read_timeout: request_timeout, shutdown_timeout: 4s }
+  listener.Options {
+    idle_timeout,
+    request_read_timeout: request_timeout,
+    shutdown_timeout: 4s,
+    queues_new_callers: false,  // Searches can keep the core busy for hours, and they share it.
+  }
 }
 
 pub fn handle_connection(edit connection: listener.Connection, work_limit: WorkLimit) {
