@@ -173,6 +173,9 @@ fn run(request: protocol.Request, edit session: Session, work_limit: WorkLimit) 
     saved_state.Database.change returned _
   }
 
+  claim if succeeds and request is :add(_, _) { Collection.add returned _ }
+  claim if succeeds and request is :remove(_) { Collection.remove returned _ }
+
   claim before Collection.add(_, added, graph, capacity) {
     request is :add(name, compound)
       and added == name
