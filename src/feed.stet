@@ -2,7 +2,7 @@
 // a client that has had them all is told so without granting more.
 import ./collection { Name }
 import ./query { Finding, Query }
-import ./search { Search }
+import ./search { Search, costliest_turn }
 
 // One grant, in findings.
 pub type Credit = Int where 0 <= it <= 1_000_000
@@ -82,7 +82,7 @@ pub fn Feed.take_turn(edit self) -> Finding? {
   // A finding is held back only for lack of credit.
   claim if result is none and @held is not none { @sent.size == @granted }
 
-  claim old @search.effort <= @search.effort <= old @search.effort + 9_080
+  claim old @search.effort <= @search.effort <= old @search.effort + costliest_turn
 
   // Given credit, the feed comes to an end.
   claim terminates

@@ -10,6 +10,9 @@ const effort_per_turn = 20
 const effort_per_atom = 2      // To screen a compound, and again to set up its comparison.
 const effort_per_finding = 60  // This also keeps what one round sends small.
 
+// For claims. It's the cost of a hit in the largest compound, with a turn's last step.
+pub const costliest_turn = 9_080
+
 data Candidate { name: Name, comparison: Comparison }
 
 pub type Search {
@@ -118,7 +121,7 @@ pub fn Search.take_turn(edit self) -> Finding? {
   }
 
   // Every turn counts for something, and none for much more than its steps.
-  claim old @effort < @effort <= old @effort + steps_per_turn + 4_080
+  claim old @effort < @effort <= old @effort + costliest_turn
 
   @effort += effort_per_turn
   var candidate = if @has_begun_all {

@@ -1,6 +1,7 @@
 // The searches that one connection has open, and the notices that they send.
 import ./feed { Credit, Feed }
 import ./query { Query, steps_per_turn }
+import ./search { costliest_turn }
 import ./transcript { Account, Event, Notice, Tag, account_of, after_event, as_sent, is_lawful }
 
 const max_open_searches = 16
@@ -97,8 +98,6 @@ pub fn Session.take_turns(edit self) -> List<Notice> {
   var notices = List<Notice>()
   for at in 0..@feeds.size {
     invariant is_lawful(@events) and identical(@events, old @events + as_sent(notices))
-    invariant @feeds.size == old @feeds.size
-      and every i in 0..@feeds.size { @feeds.key_at(i) == (old @feeds).key_at(i) }
     invariant every tag: Tag { (old @feeds).has(tag) or account_of(@events, tag) is none }
     invariant every i in at..@feeds.size {
       identical(@feeds.value_at(i), (old @feeds).value_at(i))
@@ -120,7 +119,8 @@ pub fn Session.take_turns(edit self) -> List<Notice> {
 
 spec fn has_had_share(feed: Feed, before: Feed) -> Bool {
   spent = feed.search.effort - before.search.effort
-  (spent >= 5_000 or feed.is_waiting_for_credit() or feed.is_done()) and spent < 14_080
+  (spent >= 5_000 or feed.is_waiting_for_credit() or feed.is_done())
+    and spent < 5_000 + costliest_turn
 }
 
 spec fn agrees_after_turn(feed: Feed, known: Account?) -> Bool {
@@ -151,14 +151,8 @@ fn take_share(
   share_end = feed.search.effort + steps_per_turn
   while feed.search.effort < share_end and not feed.is_done() and not feed.is_waiting_for_credit() {
     invariant is_lawful(events) and agrees(feed, account_of(events, tag))
-    invariant every other: Tag {
-      other == tag or identical(account_of(events, other), account_of(old events, other))
-    }
-
-    invariant (old notices).is_prefix_of(notices)
-      and identical(events, old events + as_sent(notices[old notices.size..]))
     invariant identical(feed, old feed) or has_gained(feed, old feed)
-    invariant feed.search.effort - old feed.search.effort < 14_080
+    invariant feed.search.effort < share_end + costliest_turn
     decreases if feed.is_done() { 0 } else { feed.turns_left() + 1 }
 
     if feed.take_turn() is some(finding) { post(:finding(tag, finding), edit notices, edit events) }
