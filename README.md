@@ -71,8 +71,13 @@ the replies:
 to 1,000 bytes, a tag 64 printable ASCII characters, a line 32 KiB, and a grant 0 to 1,000,000
 credits. A connection has up to 16 open searches, and the collection 1,000,000 compounds.
 
-**Speed.** Searches share one core. A million made-up compounds of 15 to 60 atoms took 460 MB, and
-searching all of them took 1 to 13 seconds. The first twenty hits came within 20 ms.
+**Speed.** Searches share one core. Each connection gets an equal share of it, which its searches
+divide among them. A million made-up compounds of 15 to 60 atoms took 460 MB, and searching all of
+them took 1 to 13 seconds. The first twenty hits came within 20 ms.
+
+**Memory.** A search holds some 700 bytes for each compound that it has postponed, and more if the
+fragment is large. Set `STET_MEMORY` to a limit in bytes, so that a search that runs out of memory
+ends a connection and not the server.
 
 ## What's proved
 These hold for every fragment, collection and work limit, and every order of requests. A match is
@@ -92,16 +97,20 @@ sent in src/transcript.stet.
 
 **Progress**
 - A turn takes at most 5,000 steps, and no compound gets a second until all have had their first.
-- A search that has credit ends after a finite number of turns, and each round gives every search on
-  the connection a turn. The searches count as resting only when each has a result and no credit.
+- A search that has credit ends after a finite number of turns. The searches count as resting only
+  when each has a result and no credit.
+- A connection's searches work in rounds. In a round, each does at least 5,000 steps' worth of work,
+  unless it ends or runs out of credit, and less than three times that. The search counts that work
+  itself, and that its count reflects the time taken is only tested.
 
 **Conversations**
 - An accepted `SEARCH`, `MORE` or `CANCEL` applies to the tag that it names, with the credit and the
   fragment that it gives. A refused request leaves the searches as they were.
 - Each result goes out under its own search's tag, and only with credit that was granted to that one.
 - `DONE` comes once and last, with the right counts. Nothing of a search follows its `CANCEL`.
-- `ADD` and `REMOVE` change only the compound that they name, and get `OK` only after the store has
-  accepted the change. An `ADD` is refused if the name is taken or the collection is full.
+- `ADD` and `REMOVE` change only the compound that they name, and get `OK` only after that change
+  was made and the store has accepted it. An `ADD` is refused if the name is taken or the collection
+  is full.
 
 The proofs reach from a parsed request to the notices that are handed over to be written and sent.
 They assume that the library's store works as it says, and they don't rule out a panic, which would
@@ -111,9 +120,12 @@ end the connection.
 - Reading requests and graphs, writing notices as lines, and which reason an `ERR` gives.
 - That the `--work-limit` flag reaches each connection, that a search is given the collection as it
   is at that moment, and that `GET` shows it.
-- That the connection's loop answers every request and keeps giving its searches turns, and that a
-  slow search doesn't hold up other requests. Random conversations are checked line by line against
-  a model (src/conversation.tests).
+- That the connection's loop answers every request and keeps giving its searches turns. Random
+  conversations are checked line by line against a model (src/conversation.tests).
+- That stubborn searches don't hold up requests, other connections or new clients. test/sharing.stet
+  times those on the built server.
+- That a fragment's atoms are tried in a good order. Any order gives right hits, but a poor one
+  would leave more compounds unchecked.
 - That the screen discards anything, and the order among the postponed hits and among the unchecked.
 - That a confirmed `ADD` or `REMOVE` survives a crash or a power failure.
 - The timeouts, the limits on a line and a graph, and that closing a connection ends its searches.
