@@ -1,0 +1,2 @@
+
+2343820219 1482 6 2 1306
