@@ -1,7 +1,9 @@
 import random
+import ./molecule { Molecule }
 import ./notation
 import ./plan { Plan }
 import ./query { WorkLimit }
+import ./ring_model { counted, random_aromatic_system, random_piece, redrawn }
 import ./samples { carbon_grid, carbon_ring, collection_of }
 
 fn findings_of(take search: Search) -> List<Finding> {
@@ -87,20 +89,59 @@ test "findings are ordered by the turns that they take, and then by name" (seed:
   expect report(compounds, carbon_ring(13), work_limit) == expected.join(" ")
 }
 
-test "a search lists each true match once, whatever the work limit" (seed: u32) {
-  var rng = random.new(seed)
-  work_limit = if rng.below(2) == 0 { 1 + rng.below(40) } else { 1_000_000 }
-  fragment = samples.random_graph(edit rng, 4)
-  graphs = List.filled_by(rng.below(12), _ => samples.random_graph(edit rng, 6))
+// Each compound is named by its position.
+fn search_graphs(graphs: [Molecule], fragment: Molecule, work_limit: WorkLimit) -> List<Finding> {
   compounds = collection_of(List.filled_by(graphs.size, i => ("{i}", notation.write(graphs[i]))))
-  findings = findings_of(Search(Query(compounds, Frozen.of(fragment), work_limit)))
+  findings_of(Search(Query(compounds, Frozen.of(fragment), work_limit)))
+}
 
+fn random_work_limit(edit rng: random.Rng) -> WorkLimit {
+  if rng.below(2) == 0 { 1 + rng.below(40) } else { 1_000_000 }
+}
+
+fn expect_true_matches(graphs: [Molecule], fragment: Molecule, work_limit: WorkLimit) {
+  findings = search_graphs(graphs, fragment, work_limit)
   for i, graph in graphs {
     match findings.filter(finding => finding.name == "{i}").map(finding => finding.verdict) {
-      [] => expect not samples.contains(graph, fragment)
-      [:hit(atoms)] => expect samples.is_right_map(fragment, graph, atoms)
+      [] => expect not samples.contains(counted(graph), counted(fragment))
+      [:hit(atoms)] => expect samples.is_right_map(counted(fragment), counted(graph), atoms)
       [:unchecked] => expect work_limit <= 40
       else => panic("compound {i} appears twice")
     }
+  }
+}
+
+test "a search lists each true match once, whatever the work limit" (seed: u32) {
+  var rng = random.new(seed)
+  work_limit = random_work_limit(edit rng)
+  fragment = samples.random_graph(edit rng, 4)
+  graphs = List.filled_by(rng.below(12), _ => samples.random_graph(edit rng, 6))
+  expect_true_matches(graphs, fragment, work_limit)
+}
+
+test "a search for a bond finds it as the rule for aromatic rings counts it" (seed: u32) {
+  var rng = random.new(seed)
+  graphs = List.filled_by(3, _ => random_aromatic_system(edit rng))
+  for source in [graphs[0], counted(graphs[0])] {
+    fragment = random_piece(edit rng, source)
+    expect_true_matches(graphs, fragment, random_work_limit(edit rng))
+  }
+}
+
+test "two drawings of the same aromatic rings find each other, and give the same results" (
+  seed: u32,
+) {
+  var rng = random.new(seed)
+  one = random_aromatic_system(edit rng)
+  other = redrawn(edit rng, one)
+  expect search_graphs([one], other, 1_000_000) is [Finding { verdict: :hit(atoms), .. }]
+    and samples.is_right_map(counted(other), counted(one), atoms)
+
+  work_limit = random_work_limit(edit rng)
+  compounds = [one, other, random_aromatic_system(edit rng)]
+  expect search_graphs(compounds, one, work_limit) == search_graphs(compounds, other, work_limit)
+  for fragment in [one, other, random_piece(edit rng, one), random_piece(edit rng, counted(one))] {
+    expect search_graphs([one], fragment, work_limit)
+      == search_graphs([other], fragment, work_limit)
   }
 }
