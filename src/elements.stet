@@ -3,6 +3,11 @@
 // An atomic number.
 pub type Element = u8 where 1 <= it <= 118
 
+pub const carbon: Element = 6
+pub const nitrogen: Element = 7
+pub const oxygen: Element = 8
+pub const sulfur: Element = 16
+
 const periodic_table = """
   H He
   Li Be B C N O F Ne
