@@ -1,7 +1,7 @@
 // The saved collection of compounds.
 import server/saved_state
 import server/store
-import ./molecule { Molecule }
+import ./structure { Structure }
 
 const max_compounds = 1_000_000
 const max_name_size = 1_000  // Systematic names are long.
@@ -15,7 +15,7 @@ fn is_name(text: Str) -> Bool {
     and not text.chars.any(char => char.is_unsafe_to_print())
 }
 
-pub type Compounds = store.Table<Name, Frozen<Molecule>>
+pub type Compounds = store.Table<Name, Frozen<Structure>>
 pub type Collection { pub readonly compounds: Compounds = store.Table(max_rows: max_compounds) }
 
 pub Collection is store.Tables
@@ -35,7 +35,7 @@ pub type Refusal = name_taken | collection_full | no_such_compound
 pub fn Collection.add(
   edit self,
   name: Name,
-  take compound: Frozen<Molecule>,
+  take compound: Frozen<Structure>,
   capacity: Size = max_compounds,
 ) {
   claim if (old @compounds).has(name) {
@@ -68,12 +68,12 @@ pub spec fn Collection.differs_only_at(self, before: Collection, name: Name) -> 
   }
 }
 
-pub fn Collection.get(self, name: Name) -> Frozen<Molecule> {
+pub fn Collection.get(self, name: Name) -> Frozen<Structure> {
   @compounds.get(name) else fail Refusal.no_such_compound
 }
 
 // Returns the compound whose name comes next, or with no name, the first of all.
-pub fn Collection.first_after(self, name: Name?) -> (Name, Frozen<Molecule>)? {
+pub fn Collection.first_after(self, name: Name?) -> (Name, Frozen<Structure>)? {
   claim if result is some((next, compound)) {
     comes_after(next, name) and identical(@compounds.get(next), some(compound))
   }

@@ -1,7 +1,7 @@
 import ./notation
 
 test "a full collection refuses a compound until one is removed" {
-  water = Frozen.of(notation.parse("O"))
+  water = Frozen.of(Structure(notation.parse("O")))
   var collection = Collection()
   for name in ["a", "b", "c"] { collection.add(name, water, capacity: 3) }
 

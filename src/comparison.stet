@@ -5,22 +5,23 @@ part proofs/comparison
 import ./backtracking { is_worth_trying, needs_more_than, next_to_try, position_after }
 import ./molecule { Link, Molecule, is_match }
 import ./plan { Plan, Slot, unfilled_means_absent }
+import ./structure { Structure }
 
 pub type Comparison {
   pub readonly plan: Frozen<Plan>,
-  pub readonly compound: Frozen<Molecule>,
+  pub readonly compound: Frozen<Structure>,
   pub readonly steps: Size = 0,  // A step tries one atom in a slot, or takes one back.
   placed: List<Int> = [],        // The compound's atom in each of the plan's first slots.
   untried_from: Int = 0,         // The atoms below this have been tried in the next slot.
 }
-  claim @plan.allows(@compound.value, @placed) and @untried_from >= 0
-  claim misses_nothing(@plan.value, @compound.value, @placed, @untried_from)
-  claim is_reached_in(@steps, @plan.value, @compound.value, @placed, @untried_from)
+  claim @plan.allows(@compound.counted, @placed) and @untried_from >= 0
+  claim misses_nothing(@plan.value, @compound.counted, @placed, @untried_from)
+  claim is_reached_in(@steps, @plan.value, @compound.counted, @placed, @untried_from)
 
 // A match has the compound's atom for each atom of the fragment.
 pub type Progress = found(atoms: List<Int>) | absent | undecided
 
-pub fn Comparison.new(plan: Frozen<Plan>, compound: Frozen<Molecule>) -> Comparison {
+pub fn Comparison.new(plan: Frozen<Plan>, compound: Frozen<Structure>) -> Comparison {
   claim identical(result.plan, plan) and identical(result.compound, compound) and result.steps == 0
   claim result.is_undecided()
 
@@ -28,22 +29,22 @@ pub fn Comparison.new(plan: Frozen<Plan>, compound: Frozen<Molecule>) -> Compari
 }
 
 pub spec fn Comparison.is_undecided(self) -> Bool {
-  needs_more_than(@plan.value, @compound.value, @steps)
+  needs_more_than(@plan.value, @compound.counted, @steps)
 }
 
 // Goes on until there's an answer, or the comparison has taken `step_limit` steps in all.
 pub fn Comparison.run_until(edit self, step_limit: Size) -> Progress {
   proved require @is_undecided()
   claim terminates
-  claim if result is :found(atoms) { is_match(@plan.fragment.value, @compound.value, atoms) }
-  claim if result is :absent { @compound.lacks(@plan.fragment.value) }
+  claim if result is :found(atoms) { is_match(@plan.fragment.value, @compound.counted, atoms) }
+  claim if result is :absent { @compound.counted.lacks(@plan.fragment.value) }
   claim (result is :undecided) == @is_undecided()
   claim if result is :undecided { @steps >= step_limit }
   claim old @steps <= @steps <= max(old @steps, step_limit)
   claim identical(@plan, old @plan) and identical(@compound, old @compound)
 
   // These are made again each time, so that a comparison that's set aside holds little memory.
-  links = @compound.links()
+  links = @compound.counted.links()
   var is_taken = List.filled(links.size, false)
   for done, atom in @placed {
     invariant is_taken.size == links.size and marks(is_taken, @placed[..done])
@@ -53,28 +54,28 @@ pub fn Comparison.run_until(edit self, step_limit: Size) -> Progress {
 
   while @placed.size < @plan.slots.size {
     // What's placed so far is right, and no way to fill the slots has been passed over.
-    invariant @plan.allows(@compound.value, @placed)
-      and misses_nothing(@plan.value, @compound.value, @placed, @untried_from)
+    invariant @plan.allows(@compound.counted, @placed)
+      and misses_nothing(@plan.value, @compound.counted, @placed, @untried_from)
     invariant is_taken.size == links.size and marks(is_taken, @placed)
-    invariant is_reached_in(@steps, @plan.value, @compound.value, @placed, @untried_from)
-      and not position_after(@plan.value, @compound.value, @steps).is_exhausted
+    invariant is_reached_in(@steps, @plan.value, @compound.counted, @placed, @untried_from)
+      and not position_after(@plan.value, @compound.counted, @steps).is_exhausted
 
     if @steps >= step_limit { return :undecided }
     @steps += 1
 
     slot = @plan.slots[@placed.size]
     if next_candidate(slot, links, @placed, @untried_from) is some(atom) {
-      if not is_taken[atom] and fits(slot, @compound.value, links, @placed, atom) {
-        proof after_placing(@plan.value, @compound.value, @placed, @untried_from, atom)
+      if not is_taken[atom] and fits(slot, @compound.counted, links, @placed, atom) {
+        proof after_placing(@plan.value, @compound.counted, @placed, @untried_from, atom)
         @placed.push(atom)
         is_taken[atom] = true
         @untried_from = 0
       } else {
-        proof after_skipping(@plan.value, @compound.value, @placed, @untried_from, atom + 1)
+        proof after_skipping(@plan.value, @compound.counted, @placed, @untried_from, atom + 1)
         @untried_from = atom + 1
       }
     } else {
-      proof after_dead_end(@plan.value, @compound.value, @placed, @untried_from)
+      proof after_dead_end(@plan.value, @compound.counted, @placed, @untried_from)
       last = @placed.pop() else return :absent
       is_taken[last] = false
       @untried_from = last + 1

@@ -1,9 +1,13 @@
 import random
 import ./notation
+import ./ring_model { counted }
 import ./samples
 
 fn comparison_of(fragment: Molecule, compound: Molecule) -> Comparison {
-  Comparison(Frozen.of(Plan(Frozen.of(fragment))), Frozen.of(compound))
+  Comparison(
+    Frozen.of(Plan(Frozen.of(Structure(fragment).counted))),
+    Frozen.of(Structure(compound)),
+  )
 }
 
 fn compare(fragment: Str, compound: Str) -> Progress {
@@ -34,8 +38,8 @@ test "a comparison agrees with trying every map, however often it's interrupted"
     var whole = comparison_of(fragment, compound), in_pieces = comparison_of(fragment, compound)
     answer = whole.run_until(1_000_000)
     match answer {
-      :found(atoms) => expect samples.is_right_map(fragment, compound, atoms)
-      :absent => expect not samples.contains(compound, fragment)
+      :found(atoms) => expect samples.is_right_map(counted(fragment), counted(compound), atoms)
+      :absent => expect not samples.contains(counted(compound), counted(fragment))
       :undecided => panic("graphs this small are easy")
     }
 

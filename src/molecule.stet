@@ -57,6 +57,16 @@ pub fn Molecule.new(take atoms: List<Element>, take bonds: List<Bond>) -> Molecu
   Molecule { atoms, bonds }
 }
 
+// Returns the same graph, with a new kind for each bond.
+pub fn Molecule.with_kinds(self, kinds: [BondKind]) -> Molecule {
+  require kinds.size == @bonds.size
+
+  Molecule {
+    atoms: @atoms,
+    bonds: List.filled_by(@bonds.size, i => Bond { ..@bonds[i], kind: kinds[i] }),
+  }
+}
+
 // A bond, as it's seen from one of its ends.
 pub data Link { atom: Int, kind: BondKind }
 

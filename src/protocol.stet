@@ -2,18 +2,18 @@
 // protocol.
 import ./collection { Name }
 import ./feed { Credit }
-import ./molecule { Molecule }
 import ./notation
+import ./structure { Structure }
 import ./transcript { Notice, Tag }
 
 // This holds an ADD with the largest graph and the longest name.
 pub const max_line_size = 32 << 10
 
 pub type Request =
-  | add(name: Name, compound: Frozen<Molecule>)
+  | add(name: Name, compound: Frozen<Structure>)
   | remove(name: Name)
   | get(name: Name)
-  | search(tag: Tag, credit: Credit, fragment: Frozen<Molecule>)
+  | search(tag: Tag, credit: Credit, fragment: Structure)
   | more(tag: Tag, credit: Credit)
   | cancel(tag: Tag)
 
@@ -29,14 +29,14 @@ pub fn parse(line: [u8]) -> Request {
   match command {
     "ADD" => {
       (graph, name) = first_word(arguments)
-      :add(parse_name(name), Frozen.of(notation.parse(graph)))
+      :add(parse_name(name), Frozen.of(Structure(notation.parse(graph))))
     }
     "REMOVE" => :remove(parse_name(arguments))
     "GET" => :get(parse_name(arguments))
     "SEARCH" => {
       (tag, after_tag) = first_word(arguments)
       (credit, graph) = first_word(after_tag)
-      :search(parse_tag(tag), parse_credit(credit), Frozen.of(notation.parse(graph)))
+      :search(parse_tag(tag), parse_credit(credit), Structure(notation.parse(graph)))
     }
     "MORE" => {
       (tag, credit) = first_word(arguments)

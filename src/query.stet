@@ -4,6 +4,7 @@ import ./collection { Collection, Name }
 import ./molecule { Molecule, is_match }
 import ./plan { Plan }
 import ./screen { Screen }
+import ./structure { Structure }
 
 // Most comparisons take a few hundred steps.
 pub const steps_per_turn = 5_000
@@ -25,13 +26,14 @@ pub data Finding { name: Name, verdict: Verdict }
 
 pub fn Query.new(
   collection: Frozen<Collection>,
-  fragment: Frozen<Molecule>,
+  fragment: Structure,
   work_limit: WorkLimit,
 ) -> Query {
-  claim identical(result.collection, collection) and identical(result.fragment(), fragment.value)
+  claim identical(result.collection, collection) and identical(result.fragment(), fragment.counted)
   claim result.work_limit == work_limit
 
-  Query { collection, work_limit, screen: Screen(fragment), plan: Frozen.of(Plan(fragment)) }
+  graph = Frozen.of(fragment.counted)
+  Query { collection, work_limit, screen: Screen(graph), plan: Frozen.of(Plan(graph)) }
 }
 
 pub spec fn Query.fragment(self) -> Molecule { @plan.fragment.value }
@@ -39,14 +41,14 @@ pub spec fn Query.fragment(self) -> Molecule { @plan.fragment.value }
 // Whether the compound doesn't contain the fragment, and the work limit is enough to find that out.
 pub spec fn Query.is_ruled_out(self, name: Name) -> Bool {
   compound = @collection.compounds.get(name) else return true
-  compound.lacks(@fragment()) and not @outlasts(name, @work_limit)
+  compound.counted.lacks(@fragment()) and not @outlasts(name, @work_limit)
 }
 
 // Whether the compound passes the screen, and is still undecided after this many steps.
 pub spec fn Query.outlasts(self, name: Name, steps: Int) -> Bool {
   @collection.compounds.get(name) is some(compound)
-    and @screen.is_met_by(compound.value)
-    and needs_more_than(@plan.value, compound.value, steps)
+    and @screen.is_met_by(compound.counted)
+    and needs_more_than(@plan.value, compound.counted, steps)
 }
 
 pub proof fn Query.stays_decided(self, name: Name, steps: Int) {
@@ -59,7 +61,7 @@ pub proof fn Query.stays_decided(self, name: Name, steps: Int) {
     prove every more: Int {
       if more >= steps { not @outlasts(name, more) }
     } by {
-      if more >= steps { answer_stays(@plan.value, compound.value, steps, more) }
+      if more >= steps { answer_stays(@plan.value, compound.counted, steps, more) }
     }
   }
 }
@@ -69,7 +71,7 @@ pub proof fn Query.stays_decided(self, name: Name, steps: Int) {
 pub spec fn Query.is_right(self, finding: Finding) -> Bool {
   @collection.compounds.get(finding.name) is some(compound)
     and (finding.verdict is :unchecked) == @outlasts(finding.name, @work_limit)
-    and if finding.verdict is :hit(atoms) { is_match(@fragment(), compound.value, atoms) }
+    and if finding.verdict is :hit(atoms) { is_match(@fragment(), compound.counted, atoms) }
 }
 
 // Whether one turn is enough for the compound.

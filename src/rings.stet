@@ -50,7 +50,9 @@ fn begins_ring(links: [List<Link>], scores: [Score?], edit path: List<Int>, tota
     }
 
     score = scores[link.atom] else continue
-    if path.size == largest_ring or path.has(link.atom) { continue }
+    if path.size == largest_ring or total + score > aromatic_total or path.has(link.atom) {
+      continue
+    }
 
     path.push(link.atom)
     is_found = begins_ring(links, scores, edit path, total + score)

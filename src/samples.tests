@@ -4,6 +4,7 @@ import ./collection { Collection }
 import ./elements { Element }
 import ./molecule { Bond, BondKind, Molecule }
 import ./notation
+import ./structure { Structure }
 
 // It has few elements and kinds of bond, so that one such graph is often found in another.
 pub fn random_graph(edit rng: random.Rng, max_atoms: Size) -> Molecule {
@@ -66,7 +67,7 @@ pub fn contains(compound: Molecule, fragment: Molecule, chosen: List<Int> = []) 
 // Takes each compound's name and its graph.
 pub fn collection_of(compounds: [(Text, Text)]) -> Frozen<Collection> {
   var made = Collection()
-  for (name, graph) in compounds { made.add(name, Frozen.of(notation.parse(graph))) }
+  for (name, graph) in compounds { made.add(name, Frozen.of(Structure(notation.parse(graph)))) }
 
   Frozen.of(made)
 }

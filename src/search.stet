@@ -134,15 +134,17 @@ pub fn Search.take_turn(edit self) -> Finding? {
 
     proof @query.collection.fewer_after(@last_begun, name)
     @last_begun = name
-    @effort += effort_per_atom * compound.atoms.size
-    if not @query.screen.admits(compound.value) { return none }
+    @effort += effort_per_atom * compound.counted.atoms.size
+    if not @query.screen.admits(compound.counted) { return none }
     Candidate { name, comparison: Comparison(@query.plan, compound) }
   }
 
   edit comparison = candidate.comparison
   steps_before = comparison.steps
   progress = comparison.run_until(min(steps_before + steps_per_turn, @query.work_limit))
-  @effort += effort_per_atom * comparison.compound.atoms.size + comparison.steps - steps_before
+  @effort += effort_per_atom * comparison.compound.counted.atoms.size
+    + comparison.steps
+    - steps_before
 
   match progress {
     :found(atoms) => {

@@ -5,6 +5,7 @@ import ./plan { Plan }
 import ./query { WorkLimit }
 import ./ring_model { counted, random_aromatic_system, random_piece, redrawn }
 import ./samples { carbon_grid, carbon_ring, collection_of }
+import ./structure { Structure }
 
 fn findings_of(take search: Search) -> List<Finding> {
   var findings = List<Finding>()
@@ -17,7 +18,7 @@ fn findings_of(take search: Search) -> List<Finding> {
 
 // Returns the names in the order they're reported, with a "?" after each that's unchecked.
 fn report(compounds: [(Text, Text)], fragment: Str, work_limit: WorkLimit) -> Text {
-  search = Search(Query(collection_of(compounds), Frozen.of(notation.parse(fragment)), work_limit))
+  search = Search(Query(collection_of(compounds), Structure(notation.parse(fragment)), work_limit))
   findings_of(search)
     .map(finding => "{finding.name}{if finding.verdict is :unchecked { "?" } else { "" }}")
     .join(" ")
@@ -53,7 +54,7 @@ test "a compound that's abandoned in its first turn still comes last" {
 
 fn steps_needed(fragment: Str, compound: Str) -> Size {
   plan = Frozen.of(Plan(Frozen.of(notation.parse(fragment))))
-  var comparison = Comparison(plan, Frozen.of(notation.parse(compound)))
+  var comparison = Comparison(plan, Frozen.of(Structure(notation.parse(compound))))
   expect comparison.run_until(1_000_000) is not :undecided
   comparison.steps
 }
@@ -92,7 +93,7 @@ test "findings are ordered by the turns that they take, and then by name" (seed:
 // Each compound is named by its position.
 fn search_graphs(graphs: [Molecule], fragment: Molecule, work_limit: WorkLimit) -> List<Finding> {
   compounds = collection_of(List.filled_by(graphs.size, i => ("{i}", notation.write(graphs[i]))))
-  findings_of(Search(Query(compounds, Frozen.of(fragment), work_limit)))
+  findings_of(Search(Query(compounds, Structure(fragment), work_limit)))
 }
 
 fn random_work_limit(edit rng: random.Rng) -> WorkLimit {

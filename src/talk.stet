@@ -186,7 +186,7 @@ fn run(request: protocol.Request, edit session: Session, work_limit: WorkLimit) 
   claim before Collection.remove(_, removed) { request is :remove(name) and removed == name }
 
   match request {
-    :get(name) => return "OK {notation.write(database.state().get(name).value)}"
+    :get(name) => return "OK {notation.write(database.state().get(name).drawing())}"
     :add(name, compound) =>
       database.change(rules.no_caller(), (state, _) => state.add(name, compound))
     :remove(name) => database.change(rules.no_caller(), (state, _) => state.remove(name))
@@ -210,7 +210,7 @@ spec fn has_followed(
     :add(_, _) | :remove(_) | :get(_) => identical(after, before)
     :search(tag, credit, fragment) => after.events.last() is some(:opened(_, query, _))
       and after.is_after(before, [:opened(tag, query, credit)])
-      and identical(query.fragment(), fragment.value)
+      and identical(query.fragment(), fragment.counted)
       and query.work_limit == work_limit
     :more(tag, credit) => after.is_after(before, [:granted(tag, credit)])
     :cancel(tag) => after.is_after(before, [:canceled(tag)])
