@@ -60,6 +60,8 @@ pub fn Molecule.new(take atoms: List<Element>, take bonds: List<Bond>) -> Molecu
 // Returns the same graph, with a new kind for each bond.
 pub fn Molecule.with_kinds(self, kinds: [BondKind]) -> Molecule {
   require kinds.size == @bonds.size
+  claim result.atoms == @atoms and result.bonds.size == @bonds.size
+  claim every i, bond in @bonds { result.bonds[i] == Bond { ..bond, kind: kinds[i] } }
 
   Molecule {
     atoms: @atoms,

@@ -185,6 +185,13 @@ fn run(request: protocol.Request, edit session: Session, work_limit: WorkLimit) 
 
   claim before Collection.remove(_, removed) { request is :remove(name) and removed == name }
 
+  // GET shows the compound as it was drawn.
+  claim before notation.write(shown) {
+    any Collection.get(_, asked) returned compound {
+      request is :get(name) and asked == name and shown == compound.drawn
+    }
+  }
+
   match request {
     :get(name) => return "OK {notation.write(database.state().get(name).drawing())}"
     :add(name, compound) =>
