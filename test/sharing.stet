@@ -1,5 +1,5 @@
-// Checks that stubborn searches take no more than their share of the built server's time. A
-// simulation can't show that, since work takes no time there.
+// Checks that stubborn searches and tangled graphs take no more than their share of the built
+// server's time. A simulation can't show that, since work takes no time there.
 import net
 import server/listener
 import ./driver { ask, expect_line, grid, read_line, ring, with_client }
@@ -12,6 +12,10 @@ type Job = lookups | grants | bad_requests | quick_searches
 fn main() {
   port = driver.server_port()
   server = driver.start_server(port)
+  for graph in tangles() {
+    with_client(port, client => check_tangle(edit client, graph))
+  }
+
   with_client(port, client => {
     ask(edit client, "ADD {grid(20)} grid", "OK")
     ask(edit client, "ADD {ring("C", 101)} zigzag ring", "OK")
@@ -38,6 +42,36 @@ fn main() {
   }
 
   driver.stop_server(server)
+}
+
+// These have the most paths to follow, and every atom has a double bond. The first has the most
+// atoms, each with three bonds. The second has the most bonds, with sixteen at each atom.
+fn tangles() -> List<Text> {
+  chords = List.filled_by(500, i => "{2 * i}={2 * ((37 * i + 13) % 500) + 1}")
+  crowded = List.filled_by(1_750, i => "{i % 250}={(i + 2 + i / 250) % 250}")
+  ["{ring("C", 1_000)},{chords.join(",")}", "{ring("C", 250)},{crowded.join(",")}"]
+}
+
+// Nothing else runs while a graph's rings are recognized, so that has to be quick. It takes about a
+// millisecond, and the margin and the repeats allow for a busy machine.
+fn check_tangle(edit client: listener.Connection, graph: Str) {
+  if every _ in 0..10 { time_to_take_in(edit client, graph) > 100ms } {
+    panic("a tangled graph held up the server")
+  }
+
+  ask(edit client, "ADD {graph} tangle", "OK")
+  ask(edit client, "SEARCH s 1 C,C/0=1", "OK")
+  if not read_line(edit client).ends_with(" tangle") { panic("the tangle wasn't found") }
+  expect_line(edit client, "DONE s 1 0")
+  ask(edit client, "REMOVE tangle", "OK")
+}
+
+// The collection is empty, so the search itself takes no time.
+fn time_to_take_in(edit client: listener.Connection, fragment: Str) -> Duration {
+  began = Clock.monotonic()
+  ask(edit client, "SEARCH s 0 {fragment}", "OK")
+  expect_line(edit client, "DONE s 0 0")
+  Clock.monotonic() - began
 }
 
 // One client after another connects, and leaves a stubborn search running.
