@@ -42,7 +42,7 @@ line, and may have spaces inside it. A **tag** is the client's own word for a se
 |-|-|
 | `ADD graph name` | Adds a compound, and replies once it's on disk |
 | `REMOVE name` | Removes one, likewise |
-| `GET name` | Replies `OK graph`, with the atoms numbered as they were added |
+| `GET name` | Replies `OK graph`, with the atoms numbered and the bonds drawn as they were added |
 | `SEARCH tag credit graph` | Starts a search, which may send `credit` results |
 | `MORE tag credit` | Lets it send that many more |
 | `CANCEL tag` | Ends it. Nothing of it follows the `OK` |
@@ -56,6 +56,9 @@ the replies:
 | `UNCHECKED tag name` | The compound was abandoned at the work limit, and may or may not match. It uses one credit |
 | `DONE tag hits unchecked` | Every result has been sent, and the tag is free again. It needs no credit |
 | `BYE reason` | The server is closing the connection: `idle`, `line_too_long`, `busy` or `shutdown` |
+
+**Keep the connection open until `DONE`.** Closing it, or just its sending side, cancels its searches.
+So a tool that sends a `SEARCH` and then closes may get only some of the hits, or none.
 
 | `ERR` reasons | Cause |
 |-|-|
@@ -72,17 +75,56 @@ to 1,000 bytes, a tag 64 printable ASCII characters, a line 32 KiB, and a grant 
 credits. A connection has up to 16 open searches, and the collection 1,000,000 compounds.
 
 **Speed.** Searches share one core. Each connection gets an equal share of it, which its searches
-divide among them. A million made-up compounds of 15 to 60 atoms took 460 MB, and searching all of
-them took 1 to 13 seconds. The first twenty hits came within 20 ms.
+divide among them. A million made-up compounds of 15 to 60 atoms took 510 MB, and searching all of
+them took 1 to 13 seconds. The first twenty hits came within 20 ms. Rings are recognized as a graph
+arrives or is loaded, which takes about a millisecond for the most tangled. So starting with that
+million takes 10 to 20 seconds.
 
 **Memory.** A search holds some 700 bytes for each compound that it has postponed, and more if the
 fragment is large. Set `STET_MEMORY` to a limit in bytes, so that a search that runs out of memory
 ends a connection and not the server.
 
+## Aromatic rings
+A tool may draw an aromatic ring with `:`, or with single and double bonds, starting anywhere. The
+server recognizes it by one rule, which it applies to each compound and each fragment by its own
+graph alone.
+
+A ring is any closed path through five, six or seven distinct atoms. It's aromatic if each of its
+atoms is C, N, O or S, has at most three bonds, and has a score, and the scores add up to exactly 6.
+An atom's score is the first of these that applies, judged by all of its bonds as drawn, in the ring
+or out of it:
+
+| Score | The atom |
+|-|-|
+| 0 | has a double bond to an oxygen that has no other bond |
+| 1 | has a double or an aromatic bond |
+| 2 | is N, O or S |
+
+Any other atom has no score. Every bond along an aromatic ring counts as aromatic, and as nothing
+else. Every other bond counts as it's drawn, so a `:` is always aromatic, even outside a ring. Bonds
+match when they count as the same kind. So `C,C/0:1` finds a benzene ring in any drawing, and
+`C,C/0=1` finds it in none.
+
+The rule has limits:
+- A fragment with only part of an aromatic ring has to draw those bonds as `:`. Coumarin's lactone
+  group is found by `O,C,O/0:1,1=2`, and not by `O,C,O/0-1,1=2`.
+- Rings that are aromatic only as a pair, as in azulene, aren't recognized, so their drawings still
+  have to agree.
+
+Compounds that were saved before there was this rule follow it too. Once this server has written to
+their folder, the one that saved them won't start on it, so keep a copy if you may need to go back.
+
 ## What's proved
-These hold for every fragment, collection and work limit, and every order of requests. A match is
-defined by `is_match` in src/molecule.stet, a step in src/backtracking.stet, and what a client may be
-sent in src/transcript.stet.
+These hold for every fragment, collection and work limit, and every order of requests. The rule for
+aromatic rings is defined in src/aromaticity.stet, a match by `is_match` in src/molecule.stet, a step
+in src/backtracking.stet, and what a client may be sent in src/transcript.stet.
+
+**Aromatic rings**
+- Every bond of every compound and fragment counts as the rule says, whether the graph came in a
+  request or from the disk. The results below are about bonds as they count.
+- Two drawings that have the same aromatic rings, and differ only along them, count as the same graph.
+  So each contains the other.
+- A compound's graph is handed over as it was drawn, both to be saved and to be written for `GET`.
 
 **Results**
 - Every hit names a compound of the collection, and maps the fragment onto distinct atoms of it, with
@@ -120,10 +162,12 @@ end the connection.
 - Reading requests and graphs, writing notices as lines, and which reason an `ERR` gives.
 - That the `--work-limit` flag reaches each connection, that a search is given the collection as it
   is at that moment, and that `GET` shows it.
+- That two drawings of the same aromatic rings give the very same lines, down to each hit's atoms.
+- That `GET` shows the drawn bonds after a restart, and that the first release's data still opens.
 - That the connection's loop answers every request and keeps giving its searches turns. Random
   conversations are checked line by line against a model (src/conversation.tests).
-- That stubborn searches don't hold up requests, other connections or new clients. test/sharing.stet
-  times those on the built server.
+- That stubborn searches don't hold up requests, other connections or new clients, and that a tangled
+  graph's rings are recognized quickly. test/sharing.stet times those on the built server.
 - That a fragment's atoms are tried in a good order. Any order gives right hits, but a poor one
   would leave more compounds unchecked.
 - That the screen discards anything, and the order among the postponed hits and among the unchecked.
