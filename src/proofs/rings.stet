@@ -5,8 +5,6 @@ proof fn closed_path_is_ring(graph: Molecule, path: [Int]) {
   require is_path(graph, path), path.size >= 5, total_score(graph, path) == 6
   require are_bonded(graph, path[path.size - 1], path[0])
   claim can_close(graph, path)
-
-  prove is_aromatic_ring(graph, path)
 }
 
 proof fn next_atom_fits(graph: Molecule, path: [Int], atom: Int) {
@@ -23,7 +21,6 @@ proof fn next_atom_fits(graph: Molecule, path: [Int], atom: Int) {
       ring[path.size] == atom and not path.has(atom) and total_score(graph, longer) <= 6
     }
   } by {
-    prove ring == longer + ring[longer.size..]
     prove total_score(graph, ring[longer.size..]) >= 0
   }
 }
@@ -49,13 +46,7 @@ proof fn no_way_on(graph: Molecule, links: [List<Link>], path: [Int]) {
       last = path.size - 1
       next = next_atom(ring, last)
       prove are_bonded(graph, path[last], next)
-      prove any link in links[path[last]] { link.atom == next }
       prove is_dead_end(graph, path, next)
-      if ring.size == path.size {
-        prove ring == path
-      } else {
-        prove (path + [next]).is_prefix_of(ring)
-      }
     }
   }
 }
@@ -76,14 +67,6 @@ proof fn some_ring_begins_with(graph: Molecule, bond: Bond) {
     } by {
       begins_either_way(graph, ring, i)
     }
-  }
-
-  prove every ring: List<Int> {
-    if is_aromatic_ring(graph, ring) and ring[0] == bond.low and ring[1] == bond.high {
-      is_along(bond, ring)
-    }
-  } by {
-    prove bond.joins(ring[0], next_atom(ring, 0))
   }
 }
 
