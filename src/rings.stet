@@ -92,6 +92,8 @@ fn ScoredGraph.begins_ring(self, edit path: List<Int>, total: Int) -> Bool {
 
     proof longer_path(@graph, path, link.atom)
     path.push(link.atom)
+
+    // allow(deep-input): each call adds an atom, and a path has at most seven.
     is_found = @begins_ring(edit path, total + score)
     _ = path.pop()
     if is_found { return true }

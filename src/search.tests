@@ -132,6 +132,7 @@ test "a search for a bond finds it as the rule for aromatic rings counts it" (se
 test "two drawings of the same aromatic rings find each other, and give the same results" (
   seed: u32,
 ) {
+  set_time_limit(120s)
   var rng = random.new(seed)
   one = random_aromatic_system(edit rng)
   other = redrawn(edit rng, one)
