@@ -5,7 +5,8 @@ None.
 
 ## Rules that must always hold
 1. Every hit maps my fragment onto distinct atoms of the compound, with the right elements and bonds,
-   as README.md's rule for aromatic rings counts them. That's also what "contains" means below.
+   as README.md's rule for aromatic rings counts them, and fits all of my marks. A compound "contains"
+   my fragment if any one place in it does that.
 2. The quick screen never discards a compound that contains my fragment.
 3. When a search is done, every compound that contains my fragment has been listed, as a hit or, if it
    was abandoned at the work limit, as unchecked. Every abandoned compound is listed, and no other is
@@ -18,12 +19,21 @@ None.
    removed is still gone.
 8. A search that I keep granting credit to ends. Nothing of it follows its `DONE` or my `CANCEL`.
 9. Two drawings that have the same aromatic rings, and differ only along them, give the same results,
-   as compounds or as fragments.
+   as compounds or as fragments. A `~` is never just another drawing.
 10. `GET` gives back the bonds that I drew, also after a restart.
+11. A closed atom is never matched to an atom that has a bond I didn't draw, unless that bond leads to
+    a hydrogen.
+12. A fragment without marks gets exactly the lines that it got before there were marks, at any work
+    limit.
 
 ## Other rules
 - The compound may have more bonds among the matched atoms than the fragment has, so a chain is found
-  in a ring. A fragment may be in several unconnected pieces.
+  in a ring, unless one of those bonds is at a closed atom. A fragment may be in several unconnected
+  pieces.
+- The order of a list matters only to which of the fragment's rings are aromatic.
+- `H!` is allowed, and is closed like any other atom.
+- An atom gets `bad_list` only if it's otherwise well formed, so `C|C|Xx` and `H|*` get
+  `unknown_element`. If several atoms are malformed, the first decides.
 - A drawn hydrogen is an ordinary atom, so with hydrogens drawn, a near miss may be listed as
   unchecked. There are no charges or stereocenters.
 - `GET` lists the bonds in order of their atoms, with each bond's lower atom first.
