@@ -3,7 +3,8 @@
 part proofs/comparison
 
 import ./backtracking { is_worth_trying, needs_more_than, next_to_try, position_after }
-import ./molecule { Link, Molecule, is_match }
+import ./fragment { is_match }
+import ./molecule { Link, Molecule }
 import ./plan { Plan, Slot, unfilled_means_absent }
 import ./structure { Structure }
 
@@ -37,7 +38,7 @@ pub fn Comparison.run_until(edit self, step_limit: Size) -> Progress {
   proved require @is_undecided()
   claim terminates
   claim if result is :found(atoms) { is_match(@plan.fragment.value, @compound.counted, atoms) }
-  claim if result is :absent { @compound.counted.lacks(@plan.fragment.value) }
+  claim if result is :absent { @plan.fragment.is_absent_from(@compound.counted) }
   claim (result is :undecided) == @is_undecided()
   claim if result is :undecided { @steps >= step_limit }
   claim old @steps <= @steps <= max(old @steps, step_limit)
@@ -126,7 +127,7 @@ fn fits(slot: Slot, compound: Molecule, links: [List<Link>], placed: [Int], atom
   proved require compound.has_links(links)
   claim result == slot.accepts(compound, placed, atom)
 
-  compound.atoms[atom] == slot.element
+  slot.choice.allows(compound.atoms[atom])
     and links[atom].size >= slot.degree
     and slot.ties.all(tie => links[atom].has(Link { atom: placed[tie.slot], kind: tie.kind }))
 }

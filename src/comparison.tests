@@ -1,17 +1,15 @@
 import random
+import ./fragment { Fragment }
 import ./notation
 import ./ring_model { counted }
 import ./samples
 
-fn comparison_of(fragment: Molecule, compound: Molecule) -> Comparison {
-  Comparison(
-    Frozen.of(Plan(Frozen.of(Structure(fragment).counted))),
-    Frozen.of(Structure(compound)),
-  )
+fn comparison_of(fragment: Fragment, compound: Molecule) -> Comparison {
+  Comparison(Frozen.of(Plan(Frozen.of(fragment))), Frozen.of(Structure(compound)))
 }
 
 fn compare(fragment: Str, compound: Str) -> Progress {
-  var comparison = comparison_of(notation.parse(fragment), notation.parse(compound))
+  var comparison = comparison_of(notation.parse_fragment(fragment), notation.parse(compound))
   comparison.run_until(10_000)
 }
 
@@ -25,6 +23,14 @@ test compare {
   "O,N", "N,C,O/0-1,1-2"                         => :found([2, 0])  // A fragment may be in pieces.
 }
 
+test "a list matches any of its elements, and a star any but hydrogen" {
+  expect compare("C,N|O|S/0-1", "P,C,S/0-1,1-2") == :found([1, 2])
+  expect compare("C,N|O/0-1", "P,C,S,N/0-1,1-2") == :absent
+  expect compare("*", "H,Og") == :found([1])
+  expect compare("O,*/0-1", "O,H/0-1") == :absent
+  expect compare("N|O,N", "N,O") == :found([1, 0])  // The list leaves the nitrogen to its neighbor.
+}
+
 test "a hard case is undecided at the limit" {
   expect compare(samples.carbon_ring(21), samples.carbon_grid(6)) == :undecided
   expect compare(samples.carbon_ring(5), samples.carbon_grid(6)) == :absent
@@ -35,7 +41,7 @@ test "a comparison agrees with trying every map, however often it's interrupted"
   for _ in 0..10 {
     fragment = samples.random_graph(edit rng, 5)
     compound = samples.random_graph(edit rng, 6)
-    var whole = comparison_of(fragment, compound), in_pieces = comparison_of(fragment, compound)
+    var whole = comparison_of(samples.unmarked(fragment), compound), in_pieces = copy whole
     answer = whole.run_until(1_000_000)
     match answer {
       :found(atoms) => expect samples.is_right_map(counted(fragment), counted(compound), atoms)

@@ -1,6 +1,8 @@
 // Lemmas that say that a compound has at least as many of each thing as a fragment that it
 // contains.
-import ./molecule { Bond, Molecule, is_match }
+import ./elements { Element }
+import ./fragment { Fragment, is_match }
+import ./molecule { Bond, Molecule }
 
 // If each true item of `few` has a true item of `many` to itself, `many` has at least as many.
 proof fn injection_of_flags(few: [Bool], many: [Bool], image: [Int]) {
@@ -15,13 +17,18 @@ proof fn injection_of_flags(few: [Bool], many: [Bool], image: [Int]) {
   }
 }
 
-pub proof fn has_enough_atoms(fragment: Molecule, compound: Molecule, atoms: [Int], element: Int) {
+pub proof fn has_enough_atoms(
+  fragment: Fragment,
+  compound: Molecule,
+  atoms: [Int],
+  element: Element,
+) {
   require is_match(fragment, compound, atoms)
-  claim fragment.atoms.count(each => each == element)
+  claim fragment.atoms.count(atom => atom.choice == :only(element))
     <= compound.atoms.count(each => each == element)
 
   injection_of_flags(
-    fragment.atoms.map(each => each == element),
+    fragment.atoms.map(atom => atom.choice == :only(element)),
     compound.atoms.map(each => each == element),
     atoms,
   )
@@ -45,15 +52,15 @@ proof fn bonds_are_in_order(graph: Molecule, i: Int, j: Int) {
 
 // `few` and `many` say which bonds count, in the fragment and in the compound.
 pub proof fn has_enough_bonds(
-  fragment: Molecule,
+  fragment: Fragment,
   compound: Molecule,
   atoms: [Int],
   few: [Bool],
   many: [Bool],
 ) {
   require is_match(fragment, compound, atoms)
-  require few.size == fragment.bonds.size, many.size == compound.bonds.size
-  require every i, bond in fragment.bonds {
+  require few.size == fragment.bonds().size, many.size == compound.bonds.size
+  require every i, bond in fragment.bonds() {
     every j, target in compound.bonds {
       if lands_on(bond, target, atoms) and few[i] { many[j] }
     }
@@ -61,28 +68,27 @@ pub proof fn has_enough_bonds(
 
   claim few.count(flag => flag) <= many.count(flag => flag)
 
-  image = fragment.bonds.map(
-    bond => compound.bonds.find_where(target => lands_on(bond, target, atoms)) else 0
-  )
+  image = fragment.bonds()
+    .map(bond => compound.bonds.find_where(target => lands_on(bond, target, atoms)) else 0)
 
   prove every j in 0..image.size {
     every i in 0..j { image[i] != image[j] }
   } by {
-    bonds_are_in_order(fragment, i, j)
+    bonds_are_in_order(fragment.outline.counted, i, j)
   }
 
   injection_of_flags(few, many, image)
 }
 
-pub proof fn has_enough_degree(fragment: Molecule, compound: Molecule, atoms: [Int], atom: Int) {
+pub proof fn has_enough_degree(fragment: Fragment, compound: Molecule, atoms: [Int], atom: Int) {
   require is_match(fragment, compound, atoms), 0 <= atom < atoms.size
-  claim fragment.degree(atom) <= compound.degree(atoms[atom])
+  claim fragment.outline.counted.degree(atom) <= compound.degree(atoms[atom])
 
   has_enough_bonds(
     fragment,
     compound,
     atoms,
-    fragment.bonds.map(bond => bond.touches(atom)),
+    fragment.bonds().map(bond => bond.touches(atom)),
     compound.bonds.map(bond => bond.touches(atoms[atom])),
   )
 }

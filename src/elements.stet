@@ -3,6 +3,7 @@
 // An atomic number.
 pub type Element = u8 where 1 <= it <= 118
 
+pub const hydrogen: Element = 1
 pub const carbon: Element = 6
 pub const nitrogen: Element = 7
 pub const oxygen: Element = 8

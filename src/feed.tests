@@ -1,12 +1,11 @@
 import ./notation
 import ./samples
-import ./structure { Structure }
 
 // With a work limit of two steps, "b" is unchecked, and the other three are hits.
 fn feed_of_four(credit: Credit) -> Feed {
   compounds =
     samples.collection_of([("a", "O"), ("b", "C,C,O"), ("c", "O"), ("d", "O"), ("e", "C")])
-  Feed(Query(compounds, Structure(notation.parse("O")), 2), credit)
+  Feed(Query(compounds, notation.parse_fragment("O"), 2), credit)
 }
 
 fn names_sent(edit feed: Feed) -> Text {

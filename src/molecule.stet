@@ -1,4 +1,4 @@
-// A graph of atoms and bonds, which may be a whole compound or just a fragment.
+// A graph of atoms and bonds, which may be a compound or the outline of a fragment.
 import server/store
 import ./elements { Element }
 
@@ -111,30 +111,10 @@ pub spec fn Bond.touches(self, atom: Int) -> Bool { @low == atom or @high == ato
 
 pub spec fn Molecule.degree(self, atom: Int) -> Int { @bonds.count(bond => bond.touches(atom)) }
 
-// ## What a match is
-
 pub spec fn Bond.joins(self, a: Int, b: Int) -> Bool {
   (@low == a and @high == b) or (@low == b and @high == a)
 }
 
 pub spec fn Molecule.has_bond(self, a: Int, b: Int, kind: BondKind) -> Bool {
   any bond in @bonds { bond.joins(a, b) and bond.kind == kind }
-}
-
-// Whether `atoms`, which has an atom of the compound for each atom of the fragment, maps the
-// fragment onto distinct atoms with the right elements and bonds. The compound may have more bonds
-// among those atoms, so a chain is found in a ring.
-pub spec fn is_match(fragment: Molecule, compound: Molecule, atoms: [Int]) -> Bool {
-  atoms.size == fragment.atoms.size
-    and atoms.all_distinct(atom => atom)
-    and every i, atom in atoms {
-      0 <= atom < compound.atoms.size and compound.atoms[atom] == fragment.atoms[i]
-    }
-    and every bond in fragment.bonds {
-      compound.has_bond(atoms[bond.low], atoms[bond.high], bond.kind)
-    }
-}
-
-pub spec fn Molecule.lacks(self, fragment: Molecule) -> Bool {
-  every atoms: List<Int> { not is_match(fragment, self, atoms) }
 }

@@ -1,16 +1,39 @@
 // How a graph is written in a request: its atoms, and then its bonds, if it has any. Acetaldehyde
 // is `C,C,O/0-1,1=2`.
-import ./elements
+import ./elements { Element, hydrogen }
+import ./fragment { Atom, ElementChoice, ElementList, Fragment }
 import ./molecule { Bond, BondKind, Molecule }
 
-pub type Typo = unknown_element | bad_bond
+pub type Typo = unknown_element | bad_list | bad_bond
 
+// A compound is one definite structure, so it has no marks.
 pub fn parse(text: Str) -> Molecule {
-  (atom_list, bond_list) = text.cut('/')
-  atoms =
-    atom_list.split(',').map(word => elements.from_symbol(word) else fail Typo.unknown_element)
-  words = bond_list else return Molecule(atoms, [])
-  Molecule(atoms, words.split(',').map(word => parse_bond(word)))
+  (atoms, bonds) = words_of(text)
+  Molecule(atoms.map(word => parse_element(word)), bonds.map(word => parse_bond(word)))
+}
+
+pub fn parse_fragment(text: Str) -> Fragment {
+  (atoms, bonds) = words_of(text)
+  Fragment(atoms.map(word => parse_atom(word)), bonds.map(word => parse_bond(word)))
+}
+
+// Returns the words for the atoms, and those for the bonds.
+fn words_of(text: Str) -> (List<Str>, List<Str>) {
+  (atoms, bonds) = text.cut('/')
+  (atoms.split(',').list(), if bonds is some(words) { words.split(',').list() } else { [] })
+}
+
+fn parse_element(word: Str) -> Element { elements.from_symbol(word) else fail Typo.unknown_element }
+
+fn parse_atom(word: Str) -> Atom { Atom { choice: parse_choice(word) } }
+
+fn parse_choice(word: Str) -> ElementChoice {
+  if word == "*" { return :not_hydrogen }
+
+  list = word.split('|').map(symbol => parse_element(symbol))
+  if list is [element] { return :only(element) }
+  if Set.of(list).size < list.size or list.has(hydrogen) { fail Typo.bad_list }
+  :one_of(ElementList(list))
 }
 
 fn parse_bond(word: Str) -> Bond {

@@ -43,3 +43,24 @@ test "a graph may reach each limit, but not pass it" {
   expect parse("{carbons(1_000)}/{bonds[..2_000].join(",")}").bonds.size == 2_000
   expect parse("{carbons(1_000)}/{bonds.join(",")}") fails Flaw.too_large
 }
+
+// ## Marks
+
+test "a fragment's atoms may have marks" {
+  expect parse_fragment("S|Cl|N,*,H/0-1,1-2").atoms.map(atom => atom.choice)
+    == [:one_of([16, 17, 7]), :not_hydrogen, :only(1)]
+}
+
+test "a list can't repeat an element, or have hydrogen" {
+  expect parse_fragment(each("C|C", "O|H", "H|O", "H|H", "C,N|O|N", "C|C,Xx")) fails Typo.bad_list
+}
+
+test "any other malformed atom is an unknown element" {
+  expect parse_fragment(
+    each("", "C|", "|C", "|", "C||N", "C|Xx", "C|*", "H|*", "**", "C|C|Xx", "Xx,C|C")
+  ) fails Typo.unknown_element
+}
+
+test "a compound has no marks" {
+  expect parse(each("N|O", "C|C", "*")) fails Typo.unknown_element
+}

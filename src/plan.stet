@@ -1,16 +1,17 @@
 // The order in which a fragment's atoms are placed on a compound, and what each of them needs.
 import ./counting
-import ./elements { Element }
-import ./molecule { BondKind, Link, Molecule, is_match }
+import ./elements { Element, carbon }
+import ./fragment { Atom, ElementChoice, Fragment, is_match }
+import ./molecule { BondKind, Link, Molecule }
 
 // A bond to the atom of an earlier slot.
 pub data Tie { slot: Int, kind: BondKind }
 
 // One atom of the fragment. `degree` is how many bonds it has.
-pub data Slot { atom: Int, element: Element, degree: Int, ties: List<Tie> }
+pub data Slot { atom: Int, choice: ElementChoice, degree: Int, ties: List<Tie> }
 
 pub type Plan {
-  pub readonly fragment: Frozen<Molecule>,
+  pub readonly fragment: Frozen<Fragment>,
   pub readonly slots: List<Slot>,
   slot_of_atom: List<Int>,
 }
@@ -21,17 +22,18 @@ pub type Plan {
   claim every at, slot in @slots {
     0 <= slot.atom < @slots.size
       and @slot_of_atom[slot.atom] == at
-      and slot.element == @fragment.atoms[slot.atom]
-      and slot.degree == @fragment.degree(slot.atom)
+      and slot.choice == @fragment.atoms[slot.atom].choice
+      and slot.degree == @fragment.outline.counted.degree(slot.atom)
   }
   claim every at, slot in @slots {
     every tie in slot.ties {
-      0 <= tie.slot < at and @fragment.has_bond(slot.atom, @slots[tie.slot].atom, tie.kind)
+      0 <= tie.slot < at
+        and @fragment.outline.counted.has_bond(slot.atom, @slots[tie.slot].atom, tie.kind)
     }
   }
 
   // Each of the fragment's bonds is asked for.
-  claim every bond in @fragment.bonds {
+  claim every bond in @fragment.bonds() {
     is_tied(@slots, @slot_of_atom[bond.low], @slot_of_atom[bond.high], bond.kind)
   }
 
@@ -40,15 +42,15 @@ spec fn is_tied(slots: [Slot], a: Int, b: Int, kind: BondKind) -> Bool {
     and any tie in slots[max(a, b)].ties { tie.slot == min(a, b) and tie.kind == kind }
 }
 
-pub fn Plan.new(fragment: Frozen<Molecule>) -> Plan {
+pub fn Plan.new(fragment: Frozen<Fragment>) -> Plan {
   claim identical(result.fragment, fragment)
 
-  links = fragment.links()
+  links = fragment.outline.counted.links()
   order = choose_order(fragment.atoms, links)
   slot_of_atom = inverse(order)
   slots = order.map(atom => Slot {
     atom,
-    element: fragment.atoms[atom],
+    choice: fragment.atoms[atom].choice,
     degree: links[atom].size,
     ties: links[atom]
       .map(link => Tie { slot: slot_of_atom[link.atom], kind: link.kind })
@@ -69,7 +71,7 @@ pub fn Plan.in_fragment_order(self, placed: [Int]) -> List<Int> {
 
 // Any order gives right answers, but a wrong start is noticed soonest if the atoms with the fewest
 // choices go first: those with bonds to atoms that are already placed, and then the rare ones.
-fn choose_order(atoms: [Element], links: [List<Link>]) -> List<Int> {
+fn choose_order(atoms: [Atom], links: [List<Link>]) -> List<Int> {
   claim result.size == atoms.size and is_order(result)
 
   var order = List.filled_by(atoms.size, atom => atom)
@@ -77,7 +79,7 @@ fn choose_order(atoms: [Element], links: [List<Link>]) -> List<Int> {
   for slot in 0..order.size {
     best = order[slot..].find_max_by(atom => {
       degree = links[atom].size
-      (placed_neighbors[atom], degree > 0, rarity(atoms[atom]), degree)
+      (placed_neighbors[atom], degree > 0, rarity(atoms[atom].choice), degree)
     }) else panic("an atom is left for each slot")
 
     order.swap(slot, slot + best)
@@ -87,8 +89,18 @@ fn choose_order(atoms: [Element], links: [List<Link>]) -> List<Int> {
   order
 }
 
+// A choice is as common as its commonest element, so the order of a list doesn't matter.
+fn rarity(choice: ElementChoice) -> Int {
+  match choice {
+    :only(element) => element_rarity(element)
+    :one_of(list) =>
+      list.map(element => element_rarity(element)).min() else panic("no list is empty")
+    :not_hydrogen => element_rarity(carbon)
+  }
+}
+
 // Plant compounds are mostly hydrogen, then carbon, and then oxygen.
-table rarity(element: Element) -> Int {
+table element_rarity(element: Element) -> Int {
   1    => 0
   6    => 1
   8    => 2
@@ -118,7 +130,7 @@ spec fn is_order(order: [Int]) -> Bool {
 // Whether `atom` has what the slot needs, given the atoms in the earlier slots.
 pub spec fn Slot.accepts(self, compound: Molecule, placed: [Int], atom: Int) -> Bool {
   0 <= atom < compound.atoms.size
-    and compound.atoms[atom] == @element
+    and @choice.allows(compound.atoms[atom])
     and compound.degree(atom) >= @degree
     and every tie in @ties {
       0 <= tie.slot < placed.size and compound.has_bond(atom, placed[tie.slot], tie.kind)
@@ -139,7 +151,7 @@ pub spec fn Plan.is_filled_by(self, compound: Molecule, placed: [Int]) -> Bool {
 // A compound that can't fill every slot doesn't contain the fragment.
 pub proof fn unfilled_means_absent(plan: Plan, compound: Molecule) {
   require every placed: List<Int> { not plan.is_filled_by(compound, placed) }
-  claim compound.lacks(plan.fragment.value)
+  claim plan.fragment.is_absent_from(compound)
 
   prove every atoms: List<Int> { not is_match(plan.fragment.value, compound, atoms) } by {
     if is_match(plan.fragment.value, compound, atoms) { match_fills_slots(plan, compound, atoms) }

@@ -2,6 +2,7 @@
 // protocol.
 import ./collection { Name }
 import ./feed { Credit }
+import ./fragment { Fragment }
 import ./notation
 import ./structure { Structure }
 import ./transcript { Notice, Tag }
@@ -13,7 +14,7 @@ pub type Request =
   | add(name: Name, compound: Frozen<Structure>)
   | remove(name: Name)
   | get(name: Name)
-  | search(tag: Tag, credit: Credit, fragment: Structure)
+  | search(tag: Tag, credit: Credit, fragment: Fragment)
   | more(tag: Tag, credit: Credit)
   | cancel(tag: Tag)
 
@@ -36,7 +37,7 @@ pub fn parse(line: [u8]) -> Request {
     "SEARCH" => {
       (tag, after_tag) = first_word(arguments)
       (credit, graph) = first_word(after_tag)
-      :search(parse_tag(tag), parse_credit(credit), Structure(notation.parse(graph)))
+      :search(parse_tag(tag), parse_credit(credit), notation.parse_fragment(graph))
     }
     "MORE" => {
       (tag, credit) = first_word(arguments)

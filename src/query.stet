@@ -1,10 +1,9 @@
 // What a search was asked, and what a right answer to that is.
 import ./backtracking { answer_stays, needs_more_than }
 import ./collection { Collection, Name }
-import ./molecule { Molecule, is_match }
+import ./fragment { Fragment, is_match }
 import ./plan { Plan }
 import ./screen { Screen }
-import ./structure { Structure }
 
 // Most comparisons take a few hundred steps.
 pub const steps_per_turn = 5_000
@@ -26,22 +25,22 @@ pub data Finding { name: Name, verdict: Verdict }
 
 pub fn Query.new(
   collection: Frozen<Collection>,
-  fragment: Structure,
+  take fragment: Fragment,
   work_limit: WorkLimit,
 ) -> Query {
-  claim identical(result.collection, collection) and identical(result.fragment(), fragment.counted)
+  claim identical(result.collection, collection) and identical(result.fragment(), old fragment)
   claim result.work_limit == work_limit
 
-  graph = Frozen.of(fragment.counted)
-  Query { collection, work_limit, screen: Screen(graph), plan: Frozen.of(Plan(graph)) }
+  wanted = Frozen.of(fragment)
+  Query { collection, work_limit, screen: Screen(wanted), plan: Frozen.of(Plan(wanted)) }
 }
 
-pub spec fn Query.fragment(self) -> Molecule { @plan.fragment.value }
+pub spec fn Query.fragment(self) -> Fragment { @plan.fragment.value }
 
 // Whether the compound doesn't contain the fragment, and the work limit is enough to find that out.
 pub spec fn Query.is_ruled_out(self, name: Name) -> Bool {
   compound = @collection.compounds.get(name) else return true
-  compound.counted.lacks(@fragment()) and not @outlasts(name, @work_limit)
+  @fragment().is_absent_from(compound.counted) and not @outlasts(name, @work_limit)
 }
 
 // Whether the compound passes the screen, and is still undecided after this many steps.

@@ -2,6 +2,7 @@
 import random
 import ./collection { Collection }
 import ./elements { Element }
+import ./fragment { Fragment }
 import ./molecule { Bond, BondKind, Molecule }
 import ./notation
 import ./structure { Structure }
@@ -21,6 +22,8 @@ pub fn random_graph(edit rng: random.Rng, max_atoms: Size) -> Molecule {
 
   Molecule(atoms, bonds)
 }
+
+pub fn unmarked(graph: Molecule) -> Fragment { notation.parse_fragment(notation.write(graph)) }
 
 pub fn carbon_ring(size: Size) -> Text {
   carbons(size, List.filled_by(size, i => "{i}-{(i + 1) % size}"))

@@ -1,36 +1,46 @@
-// The quick screen, which rules a compound out if it has too few atoms of some element, or too few
-// bonds of some type.
+// The quick screen, which rules a compound out if it has too few atoms of some element, too few
+// bonds of some type, or no element of one of the fragment's lists.
+import bitset { BitSet }
 import ./counting
 import ./elements { Element }
-import ./molecule { Bond, BondKind, Molecule, is_match }
+import ./fragment { Fragment, is_match }
+import ./molecule { Bond, BondKind, Molecule }
 
 // A bond's kind and the elements that it joins, as in "C=O".
 data BondType { kind: BondKind, lighter: Element, heavier: Element }
 
-// The counts that a compound needs if it's to contain the fragment.
+// What a compound needs if it's to contain the fragment.
 pub type Screen {
-  pub readonly fragment: Frozen<Molecule>,
+  pub readonly fragment: Frozen<Fragment>,
   atoms: List<(Element, Int)>,
   bonds: List<(BondType, Int)>,
+  lists: List<BitSet>,  // As bits, a long list costs no more than a short one.
 }
-  claim every (element, count) in @atoms { count == count_atoms(@fragment.value, element) }
-  claim every (bond_type, count) in @bonds { count == count_bonds(@fragment.value, bond_type) }
+  claim every (element, count) in @atoms { count == atoms_needed(@fragment.value, element) }
+  claim every (bond_type, count) in @bonds { count == bonds_needed(@fragment.value, bond_type) }
 
-pub fn Screen.new(fragment: Frozen<Molecule>) -> Screen {
+pub fn Screen.new(fragment: Frozen<Fragment>) -> Screen {
   claim identical(result.fragment, fragment)
 
-  graph = fragment.value
-  types = Set.of(graph.bonds.map(bond => type_of(graph, bond))).keys()
+  wanted = fragment.value
+  named =
+    wanted.atoms.filter_map(atom => if atom.choice is :only(element) { element } else { none })
+  types = wanted.bonds().filter_map(bond => type_needed(wanted, bond))
   Screen {
     fragment,
-    atoms: Set.of(graph.atoms).keys().map(element => (element, count_atoms(graph, element))),
-    bonds: types.map(bond_type => (bond_type, count_bonds(graph, bond_type))),
+    atoms: Set.of(named).keys().map(element => (element, atoms_needed(wanted, element))),
+    bonds: Set.of(types).keys().map(bond_type => (bond_type, bonds_needed(wanted, bond_type))),
+    lists: wanted.atoms.filter_map(atom => if atom.choice is :one_of(list) {
+      bits_of(list)
+    } else {
+      none
+    }),
   }
 }
 
 pub fn Screen.admits(self, compound: Molecule) -> Bool {
   // The screen never discards a true match.
-  claim result or compound.lacks(@fragment.value)
+  claim result or @fragment.is_absent_from(compound)
   claim result == @is_met_by(compound)
 
   prove every atoms: List<Int> {
@@ -41,6 +51,36 @@ pub fn Screen.admits(self, compound: Molecule) -> Bool {
 
   @atoms.all(((element, count)) => count <= count_atoms(compound, element))
     and @bonds.all(((bond_type, count)) => count <= count_bonds(compound, bond_type))
+    and has_one_of_each(compound, @lists)
+}
+
+fn has_one_of_each(compound: Molecule, lists: [BitSet]) -> Bool {
+  if lists.is_empty() { return true }
+
+  present = bits_of(compound.atoms)
+  lists.all(list => list.has_any(present))
+}
+
+fn bits_of(members: [Element]) -> BitSet {
+  var bits = BitSet()
+  for element in members { bits.add(element) }
+
+  bits
+}
+
+fn atoms_needed(fragment: Fragment, element: Element) -> Int {
+  fragment.atoms.count(atom => atom.choice == :only(element))
+}
+
+fn bonds_needed(fragment: Fragment, bond_type: BondType) -> Int {
+  fragment.bonds().count(bond => type_needed(fragment, bond) == bond_type)
+}
+
+// Returns none if bonds of several types would do.
+fn type_needed(fragment: Fragment, bond: Bond) -> BondType? {
+  :only(a) = fragment.atoms[bond.low].choice else return none
+  :only(b) = fragment.atoms[bond.high].choice else return none
+  BondType(bond.kind, a, b)
 }
 
 fn count_atoms(graph: Molecule, element: Element) -> Int {
@@ -52,13 +92,27 @@ fn count_bonds(graph: Molecule, bond_type: BondType) -> Int {
 }
 
 fn type_of(graph: Molecule, bond: Bond) -> BondType {
-  (a, b) = (graph.atoms[bond.low], graph.atoms[bond.high])
-  BondType { kind: bond.kind, lighter: min(a, b), heavier: max(a, b) }
+  BondType(bond.kind, graph.atoms[bond.low], graph.atoms[bond.high])
+}
+
+fn BondType.new(kind: BondKind, a: Element, b: Element) -> BondType {
+  BondType { kind, lighter: min(a, b), heavier: max(a, b) }
 }
 
 pub spec fn Screen.is_met_by(self, compound: Molecule) -> Bool {
-  every (element, count) in @atoms { count <= count_atoms(compound, element) }
-    and every (bond_type, count) in @bonds { count <= count_bonds(compound, bond_type) }
+  fragment = @fragment.value
+  every atom in fragment.atoms {
+    match atom.choice {
+      :only(element) => atoms_needed(fragment, element) <= count_atoms(compound, element)
+      :one_of(list) => any element in list { compound.atoms.has(element) }
+      :not_hydrogen => true
+    }
+  }
+    and every bond in fragment.bonds() {
+      if type_needed(fragment, bond) is some(bond_type) {
+        bonds_needed(fragment, bond_type) <= count_bonds(compound, bond_type)
+      }
+    }
 }
 
 proof fn match_meets_counts(screen: Screen, compound: Molecule, atoms: [Int]) {
@@ -66,16 +120,20 @@ proof fn match_meets_counts(screen: Screen, compound: Molecule, atoms: [Int]) {
   claim screen.is_met_by(compound)
 
   fragment = screen.fragment.value
-  prove every (element, count) in screen.atoms { count <= count_atoms(compound, element) } by {
+  prove every element: Element {
+    atoms_needed(fragment, element) <= count_atoms(compound, element)
+  } by {
     counting.has_enough_atoms(fragment, compound, atoms, element)
   }
 
-  prove every (bond_type, count) in screen.bonds { count <= count_bonds(compound, bond_type) } by {
+  prove every bond_type: BondType {
+    bonds_needed(fragment, bond_type) <= count_bonds(compound, bond_type)
+  } by {
     counting.has_enough_bonds(
       fragment,
       compound,
       atoms,
-      fragment.bonds.map(bond => type_of(fragment, bond) == bond_type),
+      fragment.bonds().map(bond => type_needed(fragment, bond) == bond_type),
       compound.bonds.map(bond => type_of(compound, bond) == bond_type),
     )
   }

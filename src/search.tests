@@ -1,4 +1,6 @@
 import random
+import ./fragment { Fragment }
+import ./mark_model
 import ./molecule { Molecule }
 import ./notation
 import ./plan { Plan }
@@ -18,7 +20,7 @@ fn findings_of(take search: Search) -> List<Finding> {
 
 // Returns the names in the order they're reported, with a "?" after each that's unchecked.
 fn report(compounds: [(Text, Text)], fragment: Str, work_limit: WorkLimit) -> Text {
-  search = Search(Query(collection_of(compounds), Structure(notation.parse(fragment)), work_limit))
+  search = Search(Query(collection_of(compounds), notation.parse_fragment(fragment), work_limit))
   findings_of(search)
     .map(finding => "{finding.name}{if finding.verdict is :unchecked { "?" } else { "" }}")
     .join(" ")
@@ -53,7 +55,7 @@ test "a compound that's abandoned in its first turn still comes last" {
 }
 
 fn steps_needed(fragment: Str, compound: Str) -> Size {
-  plan = Frozen.of(Plan(Frozen.of(notation.parse(fragment))))
+  plan = Frozen.of(Plan(Frozen.of(notation.parse_fragment(fragment))))
   var comparison = Comparison(plan, Frozen.of(Structure(notation.parse(compound))))
   expect comparison.run_until(1_000_000) is not :undecided
   comparison.steps
@@ -90,10 +92,14 @@ test "findings are ordered by the turns that they take, and then by name" (seed:
   expect report(compounds, carbon_ring(13), work_limit) == expected.join(" ")
 }
 
-// Each compound is named by its position.
 fn search_graphs(graphs: [Molecule], fragment: Molecule, work_limit: WorkLimit) -> List<Finding> {
+  search_for(graphs, samples.unmarked(fragment), work_limit)
+}
+
+// Each compound is named by its position.
+fn search_for(graphs: [Molecule], fragment: Fragment, work_limit: WorkLimit) -> List<Finding> {
   compounds = collection_of(List.filled_by(graphs.size, i => ("{i}", notation.write(graphs[i]))))
-  findings_of(Search(Query(compounds, Structure(fragment), work_limit)))
+  findings_of(Search(Query(compounds, fragment, work_limit)))
 }
 
 fn random_work_limit(edit rng: random.Rng) -> WorkLimit {
@@ -145,5 +151,26 @@ test "two drawings of the same aromatic rings find each other, and give the same
   for fragment in [one, other, random_piece(edit rng, one), random_piece(edit rng, counted(one))] {
     expect search_graphs([one], fragment, work_limit)
       == search_graphs([other], fragment, work_limit)
+  }
+}
+
+test "a search with marks lists what the plain model says, whatever the work limit" (seed: u32) {
+  set_time_limit(120s)
+  var rng = random.new(seed)
+  graphs = List.filled_by(3, _ => mark_model.random_compound(edit rng))
+  compounds = graphs.map(graph => counted(graph))
+  for source in [graphs[0], graphs[1], compounds[1], compounds[2]] {
+    drawn = mark_model.random_sketch(edit rng, source)
+    sketch = drawn.counted()
+    work_limit = random_work_limit(edit rng)
+    findings = search_for(graphs, notation.parse_fragment(drawn.text()), work_limit)
+    for i, compound in compounds {
+      match findings.filter(finding => finding.name == "{i}").map(finding => finding.verdict) {
+        [] => expect not sketch.is_in(compound)
+        [:hit(atoms)] => expect sketch.fits(compound, atoms)
+        [:unchecked] => expect work_limit <= 40 and sketch.passes_screen(compound)
+        else => panic("compound {i} appears twice")
+      }
+    }
   }
 }

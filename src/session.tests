@@ -1,7 +1,6 @@
 import ./collection { Collection }
 import ./notation
 import ./samples { carbon_grid, carbon_ring, collection_of }
-import ./structure { Structure }
 
 // The grid is hopeless for a ring of thirteen. The ring's name comes last, so a search that has
 // found it has only the grid left.
@@ -13,7 +12,7 @@ fn library(small_compounds: Size) -> Frozen<Collection> {
 }
 
 fn Session.begin(edit self, tag: Tag, compounds: Frozen<Collection>, fragment: Str) {
-  @open(tag, Query(compounds, Structure(notation.parse(fragment)), 200_000), 1_000)
+  @open(tag, Query(compounds, notation.parse_fragment(fragment), 200_000), 1_000)
 }
 
 test "a quick search isn't held up by a stubborn one on the same connection" {

@@ -1,6 +1,7 @@
-// A compound or a fragment: the graph that a client drew, and the one that searches compare.
+// A compound, or a fragment's outline: the graph that a client drew, and the one that searches
+// compare.
 import ./aromaticity { counts_as, is_along_aromatic_ring, is_aromatic_ring }
-import ./molecule { BondKind, Molecule, is_match }
+import ./molecule { BondKind, Molecule }
 import ./rings
 
 pub type Structure {
@@ -47,13 +48,10 @@ pub fn Structure.drawing(self) -> Molecule {
   @counted.with_kinds(@drawn_kinds)
 }
 
-// A search can't tell two drawings of the same aromatic rings apart, and each contains the other.
+// A search can't tell two drawings of the same aromatic rings apart.
 pub proof fn drawing_makes_no_difference(one: Structure, other: Structure) {
   require are_redrawings(one.drawn, other.drawn)
   claim one.counted == other.counted
-  claim not other.counted.lacks(one.counted)
-
-  prove is_match(one.counted, other.counted, range_list(0, one.counted.atoms.size))
 }
 
 // Whether two drawings have the same aromatic rings, and differ only along them.

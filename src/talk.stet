@@ -217,7 +217,7 @@ spec fn has_followed(
     :add(_, _) | :remove(_) | :get(_) => identical(after, before)
     :search(tag, credit, fragment) => after.events.last() is some(:opened(_, query, _))
       and after.is_after(before, [:opened(tag, query, credit)])
-      and identical(query.fragment(), fragment.counted)
+      and identical(query.fragment(), fragment)
       and query.work_limit == work_limit
     :more(tag, credit) => after.is_after(before, [:granted(tag, credit)])
     :cancel(tag) => after.is_after(before, [:canceled(tag)])

@@ -28,7 +28,7 @@ proof fn after_dead_end(plan: Plan, compound: Molecule, placed: [Int], from: Int
     plan.allows(compound, placed[..placed.size - 1])
       and misses_nothing(plan, compound, placed[..placed.size - 1], last + 1)
   } else {
-    compound.lacks(plan.fragment.value)
+    plan.fragment.is_absent_from(compound)
   }
 
   if placed.size == 0 { unfilled_means_absent(plan, compound) }
