@@ -1,5 +1,6 @@
 // What the work limit counts: the steps of a plain backtracking search. A comparison is proved to
 // take exactly these, so it can't give up on a compound without having done the work.
+import ./fragment { are_joined }
 import ./molecule { Molecule }
 import ./plan { Plan, Slot }
 
@@ -62,7 +63,7 @@ pub spec fn next_to_try(slot: Slot, compound: Molecule, placed: [Int], start: In
 // If a slot is tied to an earlier one, only the neighbors of that one's atom cost a step.
 pub spec fn is_worth_trying(slot: Slot, compound: Molecule, placed: [Int], atom: Int) -> Bool {
   tie = slot.ties.first() else return true
-  placed.get(tie.slot) is some(neighbor) and compound.has_bond(neighbor, atom, tie.kind)
+  placed.get(tie.slot) is some(neighbor) and are_joined(compound, neighbor, atom, tie.choice)
 }
 
 // Once there's an answer, more steps don't lose it.

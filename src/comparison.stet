@@ -109,14 +109,16 @@ fn next_candidate(slot: Slot, links: [List<Link>], placed: [Int], start: Int) ->
   neighbors = links[placed[tie.slot]]
   for done, link in neighbors {
     invariant if lowest is some(atom) {
-      atom >= start and any each in neighbors { each.atom == atom and each.kind == tie.kind }
+      atom >= start and any each in neighbors { each.atom == atom and tie.choice.allows(each.kind) }
     }
 
     invariant every each in neighbors[..done] {
-      if each.kind == tie.kind and each.atom >= start { lowest is some(atom) and atom <= each.atom }
+      if tie.choice.allows(each.kind) and each.atom >= start {
+        lowest is some(atom) and atom <= each.atom
+      }
     }
 
-    if link.kind != tie.kind or link.atom < start { continue }
+    if not tie.choice.allows(link.kind) or link.atom < start { continue }
     lowest = min(lowest else link.atom, link.atom)
   }
 
@@ -129,7 +131,9 @@ fn fits(slot: Slot, compound: Molecule, links: [List<Link>], placed: [Int], atom
 
   slot.choice.allows(compound.atoms[atom])
     and links[atom].size >= slot.degree
-    and slot.ties.all(tie => links[atom].has(Link { atom: placed[tie.slot], kind: tie.kind }))
+    and slot.ties.all(
+      tie => links[atom].any(link => link.atom == placed[tie.slot] and tie.choice.allows(link.kind))
+    )
 }
 
 // ## What the claims mean

@@ -31,6 +31,21 @@ test "a list matches any of its elements, and a star any but hydrogen" {
   expect compare("N|O,N", "N,O") == :found([1, 0])  // The list leaves the nitrogen to its neighbor.
 }
 
+test "a tilde matches a bond of any kind, but there has to be one" {
+  expect compare("C,N/0~1", "N,C/0{each("-", "=", "#", ":")}1") == :found([1, 0])
+  expect compare("C,N/0~1", "C,N") == :absent
+  expect compare("C,C,C/0~1,1~2,0~2", "C,C,C,C/0-1,1=2,2-3,0:3") == :absent
+}
+
+test "a tilde counts as single to decide a ring, and still matches any bond along it" {
+  benzene = "C,C,C,C,C,C/0:1,0:5,1:2,2:3,3:4,4:5"
+  expect compare("C,C,C,C,C,C/0=1,5~0,1-2,2=3,3-4,4=5", benzene) is :found(_)
+  expect compare("C,C,C,C,C,C/0~1,0-5,1-2,2=3,3-4,4=5", benzene) == :absent
+
+  // This ring scores 5, so it counts as it's drawn. The fragment's scores 6.
+  expect compare("O,C,C,C,C/0~1,0~4,1:2,2~3,3:4", "O,C,C,C,C/0=1,0#4,1:2,2-3,3:4") is :found(_)
+}
+
 test "a hard case is undecided at the limit" {
   expect compare(samples.carbon_ring(21), samples.carbon_grid(6)) == :undecided
   expect compare(samples.carbon_ring(5), samples.carbon_grid(6)) == :absent

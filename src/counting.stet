@@ -34,11 +34,11 @@ pub proof fn has_enough_atoms(
   )
 }
 
-pub spec fn lands_on(bond: Bond, target: Bond, atoms: [Int]) -> Bool {
+pub spec fn lands_on(fragment: Fragment, bond: Bond, target: Bond, atoms: [Int]) -> Bool {
   bond.low < atoms.size
     and bond.high < atoms.size
     and target.joins(atoms[bond.low], atoms[bond.high])
-    and target.kind == bond.kind
+    and fragment.choice_for(bond).allows(target.kind)
 }
 
 proof fn bonds_are_in_order(graph: Molecule, i: Int, j: Int) {
@@ -62,14 +62,15 @@ pub proof fn has_enough_bonds(
   require few.size == fragment.bonds().size, many.size == compound.bonds.size
   require every i, bond in fragment.bonds() {
     every j, target in compound.bonds {
-      if lands_on(bond, target, atoms) and few[i] { many[j] }
+      if lands_on(fragment, bond, target, atoms) and few[i] { many[j] }
     }
   }
 
   claim few.count(flag => flag) <= many.count(flag => flag)
 
-  image = fragment.bonds()
-    .map(bond => compound.bonds.find_where(target => lands_on(bond, target, atoms)) else 0)
+  image = fragment.bonds().map(
+    bond => compound.bonds.find_where(target => lands_on(fragment, bond, target, atoms)) else 0
+  )
 
   prove every j in 0..image.size {
     every i in 0..j { image[i] != image[j] }

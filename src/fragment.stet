@@ -1,6 +1,6 @@
 // What a search looks for, and what a match is. A fragment is a graph that may have marks.
 import ./elements { Element, carbon, hydrogen }
-import ./molecule { Bond, Molecule }
+import ./molecule { Bond, BondKind, Molecule }
 import ./structure { Structure, are_redrawings, drawing_makes_no_difference }
 
 pub type ElementList = List<Element> where it.size >= 2 and not it.has(hydrogen)
@@ -24,6 +24,19 @@ fn ElementChoice.in_outline(self) -> Element {
   }
 }
 
+// These are written as a kind's symbol, and `~`.
+pub type KindChoice = only(BondKind) | any_kind
+
+pub fn KindChoice.allows(self, kind: BondKind) -> Bool {
+  if self is :only(named) { kind == named } else { true }
+}
+
+pub data DrawnBond { low: u16, high: u16, choice: KindChoice }
+
+fn DrawnBond.in_outline(self) -> Bond {
+  Bond { low: @low, high: @high, kind: if @choice is :only(kind) { kind } else { :single } }
+}
+
 pub data Atom { choice: ElementChoice }
 
 pub type Fragment {
@@ -31,16 +44,26 @@ pub type Fragment {
   // The same graph without marks, which decides which rings are aromatic. Its elements mean nothing
   // to a search.
   pub readonly outline: Structure,
+  any_kind: Set<(Int, Int)>,  // The two atoms of each `~`, with the lower first.
 }
   claim @outline.drawn.atoms == @atoms.map(atom => atom.choice.in_outline())
 
-pub fn Fragment.new(take atoms: List<Atom>, take bonds: List<Bond>) -> Fragment {
-  outline = Structure(Molecule(atoms.map(atom => atom.choice.in_outline()), bonds))
-  Fragment { atoms, outline }
+pub fn Fragment.new(take atoms: List<Atom>, bonds: [DrawnBond]) -> Fragment {
+  outline =
+    Molecule(atoms.map(atom => atom.choice.in_outline()), bonds.map(bond => bond.in_outline()))
+  any_kind =
+    bonds.filter(bond => bond.choice is :any_kind).map(bond => (Int(bond.low), Int(bond.high)))
+  Fragment { atoms, outline: Structure(outline), any_kind: Set.of(any_kind) }
 }
 
-// Each has the kind that it counts as.
+// Each has the kind that it counts as in the outline.
 pub fn Fragment.bonds(self) -> [Bond] { @outline.counted.bonds }
+
+// Returns what the bond between two atoms asks for, given the kind that it counts as in the
+// outline.
+pub fn Fragment.kind_choice(self, a: Int, b: Int, counted: BondKind) -> KindChoice {
+  if @any_kind.has((min(a, b), max(a, b))) { :any_kind } else { :only(counted) }
+}
 
 // ## What a match is
 
@@ -54,8 +77,16 @@ pub spec fn is_match(fragment: Fragment, compound: Molecule, atoms: [Int]) -> Bo
       0 <= atom < compound.atoms.size and fragment.atoms[i].choice.allows(compound.atoms[atom])
     }
     and every bond in fragment.bonds() {
-      compound.has_bond(atoms[bond.low], atoms[bond.high], bond.kind)
+      are_joined(compound, atoms[bond.low], atoms[bond.high], fragment.choice_for(bond))
     }
+}
+
+pub spec fn are_joined(graph: Molecule, a: Int, b: Int, choice: KindChoice) -> Bool {
+  any bond in graph.bonds { bond.joins(a, b) and choice.allows(bond.kind) }
+}
+
+pub spec fn Fragment.choice_for(self, bond: Bond) -> KindChoice {
+  @kind_choice(bond.low, bond.high, bond.kind)
 }
 
 pub spec fn Fragment.is_absent_from(self, compound: Molecule) -> Bool {

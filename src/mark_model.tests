@@ -22,14 +22,17 @@ pub fn Sketch.counted(self) -> Sketch {
   })
 
   bonds = @bonds.map(bond => {
-    kind = BondKind.all.first_where(each => each.symbol == bond.symbol)
+    kind = BondKind.all.first_where(each => each.symbol == bond.symbol.replace("~", "-"))
     Bond.between(bond.a, bond.b, kind else panic("{bond.symbol} isn't a bond"))
   })
 
   graph = ring_model.counted(Molecule(atoms, bonds))
   Sketch {
     atoms: @atoms,
-    bonds: @bonds.map(bond => SketchBond { ..bond, symbol: symbol_between(graph, bond.a, bond.b) }),
+    bonds: @bonds.map(bond => SketchBond {
+      ..bond,
+      symbol: if bond.symbol == "~" { "~" } else { symbol_between(graph, bond.a, bond.b) },
+    }),
   }
 }
 
@@ -39,7 +42,7 @@ fn Sketch.begins_at(self, compound: Molecule, place: [Int]) -> Bool {
     and every i, atom in place { names(@atoms[i], symbol_at(compound, atom)) }
     and every bond in @bonds {
       max(bond.a, bond.b) >= place.size
-        or symbol_between(compound, place[bond.a], place[bond.b]) == bond.symbol
+        or stands_for(bond.symbol, symbol_between(compound, place[bond.a], place[bond.b]))
     }
 }
 
@@ -59,7 +62,7 @@ pub fn Sketch.passes_screen(self, compound: Molecule) -> Bool {
   pairs = compound.bonds.map(bond => pair(symbols[bond.low], bond.kind.symbol, symbols[bond.high]))
   alone = @atoms.filter(word => is_alone(word))
   wanted_pairs = @bonds
-    .filter(bond => is_alone(@atoms[bond.a]) and is_alone(@atoms[bond.b]))
+    .filter(bond => bond.symbol != "~" and is_alone(@atoms[bond.a]) and is_alone(@atoms[bond.b]))
     .map(bond => pair(@atoms[bond.a], bond.symbol, @atoms[bond.b]))
 
   has_enough(symbols, alone)
@@ -79,6 +82,10 @@ fn has_enough(items: [Text], wanted: [Text]) -> Bool {
 
 fn names(word: Str, symbol: Str) -> Bool {
   if word == "*" { symbol != "H" } else { word.split('|').has(symbol) }
+}
+
+fn stands_for(drawn: Str, symbol: Str) -> Bool {
+  if drawn == "~" { symbol != "" } else { symbol == drawn }
 }
 
 fn symbol_at(graph: Molecule, atom: Int) -> Str { elements.symbol(graph.atoms[atom]) }
@@ -128,7 +135,7 @@ pub fn random_sketch(edit rng: random.Rng, graph: Molecule) -> Sketch {
     for b, other in chosen[..a] {
       symbol = symbol_between(graph, one, other)
       if symbol == "" or rng.below(15) == 0 { continue }
-      bonds.push(SketchBond { a, symbol, b })
+      bonds.push(SketchBond { a, symbol: if rng.below(5) == 0 { "~" } else { symbol }, b })
     }
   }
 

@@ -1,7 +1,7 @@
 // How a graph is written in a request: its atoms, and then its bonds, if it has any. Acetaldehyde
 // is `C,C,O/0-1,1=2`.
 import ./elements { Element, hydrogen }
-import ./fragment { Atom, ElementChoice, ElementList, Fragment }
+import ./fragment { Atom, DrawnBond, ElementChoice, ElementList, Fragment, KindChoice }
 import ./molecule { Bond, BondKind, Molecule }
 
 pub type Typo = unknown_element | bad_list | bad_bond
@@ -14,7 +14,7 @@ pub fn parse(text: Str) -> Molecule {
 
 pub fn parse_fragment(text: Str) -> Fragment {
   (atoms, bonds) = words_of(text)
-  Fragment(atoms.map(word => parse_atom(word)), bonds.map(word => parse_bond(word)))
+  Fragment(atoms.map(word => parse_atom(word)), bonds.map(word => parse_drawn_bond(word)))
 }
 
 // Returns the words for the atoms, and those for the bonds.
@@ -43,6 +43,12 @@ fn parse_bond(word: Str) -> Bond {
   }
 
   fail Typo.bad_bond
+}
+
+fn parse_drawn_bond(word: Str) -> DrawnBond {
+  bond = parse_bond(word.replace("~", "-"))
+  choice: KindChoice = if word.has('~') { :any_kind } else { :only(bond.kind) }
+  DrawnBond { low: bond.low, high: bond.high, choice }
 }
 
 fn parse_position(word: Str) -> Int { word.parse_digits(10) else fail Typo.bad_bond }

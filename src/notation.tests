@@ -61,6 +61,16 @@ test "any other malformed atom is an unknown element" {
   ) fails Typo.unknown_element
 }
 
+test "a bond with a tilde is checked like any other" {
+  expect parse_fragment(
+    "C,C/" + each("0~~1", "0~", "~", "0~-1", "0~1=0", "0-1~0")
+  ) fails Typo.bad_bond
+  expect parse_fragment(each("C,C/0~1,0-1", "C,C/0~1,1~0")) fails Flaw.repeated_bond
+  expect parse_fragment("C,C/1~1") fails Flaw.self_bond
+  expect parse_fragment(each("C,C/0~2", "C,C/65537~0")) fails Flaw.no_such_atom
+}
+
 test "a compound has no marks" {
+  expect parse("C,C/0~1") fails Typo.bad_bond
   expect parse(each("N|O", "C|C", "*")) fails Typo.unknown_element
 }

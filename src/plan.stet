@@ -1,11 +1,11 @@
 // The order in which a fragment's atoms are placed on a compound, and what each of them needs.
 import ./counting
 import ./elements { Element, carbon }
-import ./fragment { Atom, ElementChoice, Fragment, is_match }
-import ./molecule { BondKind, Link, Molecule }
+import ./fragment { Atom, ElementChoice, Fragment, KindChoice, are_joined, is_match }
+import ./molecule { Link, Molecule }
 
 // A bond to the atom of an earlier slot.
-pub data Tie { slot: Int, kind: BondKind }
+pub data Tie { slot: Int, choice: KindChoice }
 
 // One atom of the fragment. `degree` is how many bonds it has.
 pub data Slot { atom: Int, choice: ElementChoice, degree: Int, ties: List<Tie> }
@@ -27,19 +27,20 @@ pub type Plan {
   }
   claim every at, slot in @slots {
     every tie in slot.ties {
-      0 <= tie.slot < at
-        and @fragment.outline.counted.has_bond(slot.atom, @slots[tie.slot].atom, tie.kind)
+      0 <= tie.slot < at and any bond in @fragment.bonds() {
+        bond.joins(slot.atom, @slots[tie.slot].atom) and tie.choice == @fragment.choice_for(bond)
+      }
     }
   }
 
   // Each of the fragment's bonds is asked for.
   claim every bond in @fragment.bonds() {
-    is_tied(@slots, @slot_of_atom[bond.low], @slot_of_atom[bond.high], bond.kind)
+    is_tied(@slots, @slot_of_atom[bond.low], @slot_of_atom[bond.high], @fragment.choice_for(bond))
   }
 
-spec fn is_tied(slots: [Slot], a: Int, b: Int, kind: BondKind) -> Bool {
+spec fn is_tied(slots: [Slot], a: Int, b: Int, choice: KindChoice) -> Bool {
   0 <= max(a, b) < slots.size
-    and any tie in slots[max(a, b)].ties { tie.slot == min(a, b) and tie.kind == kind }
+    and any tie in slots[max(a, b)].ties { tie.slot == min(a, b) and tie.choice == choice }
 }
 
 pub fn Plan.new(fragment: Frozen<Fragment>) -> Plan {
@@ -53,7 +54,10 @@ pub fn Plan.new(fragment: Frozen<Fragment>) -> Plan {
     choice: fragment.atoms[atom].choice,
     degree: links[atom].size,
     ties: links[atom]
-      .map(link => Tie { slot: slot_of_atom[link.atom], kind: link.kind })
+      .map(link => Tie {
+        slot: slot_of_atom[link.atom],
+        choice: fragment.kind_choice(atom, link.atom, link.kind),
+      })
       .filter(tie => tie.slot < slot_of_atom[atom]),
   })
 
@@ -133,7 +137,7 @@ pub spec fn Slot.accepts(self, compound: Molecule, placed: [Int], atom: Int) -> 
     and @choice.allows(compound.atoms[atom])
     and compound.degree(atom) >= @degree
     and every tie in @ties {
-      0 <= tie.slot < placed.size and compound.has_bond(atom, placed[tie.slot], tie.kind)
+      0 <= tie.slot < placed.size and are_joined(compound, atom, placed[tie.slot], tie.choice)
     }
 }
 

@@ -5,8 +5,13 @@ fn plan_of(fragment: Str) -> Plan { Plan(Frozen.of(notation.parse_fragment(fragm
 test "a plan starts at the rarest atom, follows the bonds, and ends with hydrogens and loose atoms" {
   plan = plan_of("S,H,C,O,C,N/1-4,2=3,2-4,4-5")
   expect plan.slots.map(slot => slot.atom) == [5, 4, 2, 3, 1, 0]  // N, C, C, O, H, S
-  expect plan.slots[2]
-    == Slot { atom: 2, choice: :only(6), degree: 2, ties: [Tie { slot: 1, kind: :single }] }
+  expect plan.slots[2] == Slot {
+    atom: 2,
+    choice: :only(6),
+    degree: 2,
+    ties: [Tie { slot: 1, choice: :only(:single) }],
+  }
+
   expect plan.in_fragment_order([10, 11, 12, 13, 14, 15]) == [15, 14, 12, 13, 11, 10]
 }
 

@@ -80,7 +80,8 @@ fn bonds_needed(fragment: Fragment, bond_type: BondType) -> Int {
 fn type_needed(fragment: Fragment, bond: Bond) -> BondType? {
   :only(a) = fragment.atoms[bond.low].choice else return none
   :only(b) = fragment.atoms[bond.high].choice else return none
-  BondType(bond.kind, a, b)
+  :only(kind) = fragment.kind_choice(bond.low, bond.high, bond.kind) else return none
+  BondType(kind, a, b)
 }
 
 fn count_atoms(graph: Molecule, element: Element) -> Int {

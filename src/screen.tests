@@ -18,6 +18,8 @@ test admits {
   "N|O,S|P", "C,O,N"                   => false  // One list has no element there.
   "C|N,C", "C,N"                       => true   // A list doesn't count as its first element.
   "*,O/0-1", "N,O/0-1"                 => true   // Nor does a star count as carbon.
+  "C,O/0~1", "C,O/0=1"                 => true   // A tilde doesn't count as single.
+  "C,O,O/0~1,0=2", "C,O,O/0-1,0-2"     => false
   "*,O,O", "C,N,O"                     => false
   "*,C,O/0-1,1=2", "C,C,O/0-1,1-2"     => false
 }
