@@ -131,6 +131,7 @@ fn fits(slot: Slot, compound: Molecule, links: [List<Link>], placed: [Int], atom
 
   slot.choice.allows(compound.atoms[atom])
     and links[atom].size >= slot.degree
+    and (slot.max_heavy_degree is not some(limit) or compound.count_heavy(links[atom]) <= limit)
     and slot.ties.all(
       tie => links[atom].any(link => link.atom == placed[tie.slot] and tie.choice.allows(link.kind))
     )

@@ -46,6 +46,21 @@ test "a tilde counts as single to decide a ring, and still matches any bond alon
   expect compare("O,C,C,C,C/0~1,0~4,1:2,2~3,3:4", "O,C,C,C,C/0=1,0#4,1:2,2-3,3:4") is :found(_)
 }
 
+test "a closed atom has only the bonds that are drawn, and bonds to hydrogen" {
+  expect compare("C,O!/0-1", each("C,O/0-1", "C,O,H/0-1,1-2")) == :found([0, 1])
+  expect compare("C,O!/0-1", "C,O,C/0-1,1-2") == :absent
+  expect compare("C,O!/0-1", "C,O,C,O/0-1,1-2,2-3") == :found([2, 3])  // One place is enough.
+  expect compare("C!,C,C/0-1,1-2", "C,C,C/0-1,1-2,0-2") == :absent  // A matched atom is too many.
+  expect compare("O!,C", "C,O/0-1") == :absent
+  expect compare("H!", "O,H,H,H/0-1,2-3") == :found([2])
+}
+
+test "a hydrogen that's drawn at a closed atom has to be there, and makes room for nothing else" {
+  expect compare("C,O!,H/0-1,1-2", "C,O/0-1") == :absent
+  expect compare("N!,H/0-1", "N,H,H,H/0-1,0-2,0-3") == :found([0, 1])
+  expect compare("N!,H/0-1", "N,H,C/0-1,0-2") == :absent
+}
+
 test "a hard case is undecided at the limit" {
   expect compare(samples.carbon_ring(21), samples.carbon_grid(6)) == :undecided
   expect compare(samples.carbon_ring(5), samples.carbon_grid(6)) == :absent

@@ -1,7 +1,7 @@
 // Lemmas that say that a compound has at least as many of each thing as a fragment that it
 // contains.
 import ./elements { Element }
-import ./fragment { Fragment, is_match }
+import ./fragment { Fragment, is_match, lands_on }
 import ./molecule { Bond, Molecule }
 
 // If each true item of `few` has a true item of `many` to itself, `many` has at least as many.
@@ -34,11 +34,8 @@ pub proof fn has_enough_atoms(
   )
 }
 
-pub spec fn lands_on(fragment: Fragment, bond: Bond, target: Bond, atoms: [Int]) -> Bool {
-  bond.low < atoms.size
-    and bond.high < atoms.size
-    and target.joins(atoms[bond.low], atoms[bond.high])
-    and fragment.choice_for(bond).allows(target.kind)
+pub spec fn is_matched_by(fragment: Fragment, bond: Bond, target: Bond, atoms: [Int]) -> Bool {
+  lands_on(bond, target, atoms) and fragment.choice_for(bond).allows(target.kind)
 }
 
 proof fn bonds_are_in_order(graph: Molecule, i: Int, j: Int) {
@@ -62,14 +59,14 @@ pub proof fn has_enough_bonds(
   require few.size == fragment.bonds().size, many.size == compound.bonds.size
   require every i, bond in fragment.bonds() {
     every j, target in compound.bonds {
-      if lands_on(fragment, bond, target, atoms) and few[i] { many[j] }
+      if is_matched_by(fragment, bond, target, atoms) and few[i] { many[j] }
     }
   }
 
   claim few.count(flag => flag) <= many.count(flag => flag)
 
   image = fragment.bonds().map(
-    bond => compound.bonds.find_where(target => lands_on(fragment, bond, target, atoms)) else 0
+    bond => compound.bonds.find_where(target => is_matched_by(fragment, bond, target, atoms)) else 0
   )
 
   prove every j in 0..image.size {

@@ -37,12 +37,12 @@ fn DrawnBond.in_outline(self) -> Bond {
   Bond { low: @low, high: @high, kind: if @choice is :only(kind) { kind } else { :single } }
 }
 
-pub data Atom { choice: ElementChoice }
+pub data Atom { choice: ElementChoice, is_closed: Bool }
 
 pub type Fragment {
   pub readonly atoms: List<Atom>,
-  // The same graph without marks, which decides which rings are aromatic. Its elements mean nothing
-  // to a search.
+  // The same graph without marks, which decides which rings are aromatic. It has hydrogens just
+  // where the fragment does, but its other elements mean nothing to a search.
   pub readonly outline: Structure,
   any_kind: Set<(Int, Int)>,  // The two atoms of each `~`, with the lower first.
 }
@@ -69,8 +69,14 @@ pub fn Fragment.kind_choice(self, a: Int, b: Int, counted: BondKind) -> KindChoi
 
 // Whether `atoms`, which has an atom of the compound for each atom of the fragment, maps the
 // fragment onto distinct atoms with the right elements and bonds. The compound may have more bonds
-// among those atoms, so a chain is found in a ring.
+// at any atom that isn't closed, so a chain is found in a ring.
 pub spec fn is_match(fragment: Fragment, compound: Molecule, atoms: [Int]) -> Bool {
+  has_all_drawn(fragment, compound, atoms) and every i, atom in fragment.atoms {
+    if atom.is_closed { has_nothing_more(fragment, compound, atoms, i) }
+  }
+}
+
+pub spec fn has_all_drawn(fragment: Fragment, compound: Molecule, atoms: [Int]) -> Bool {
   atoms.size == fragment.atoms.size
     and atoms.all_distinct(atom => atom)
     and every i, atom in atoms {
@@ -79,6 +85,23 @@ pub spec fn is_match(fragment: Fragment, compound: Molecule, atoms: [Int]) -> Bo
     and every bond in fragment.bonds() {
       are_joined(compound, atoms[bond.low], atoms[bond.high], fragment.choice_for(bond))
     }
+}
+
+// Whether each bond of the compound's atom leads to a hydrogen, or is matched by one of the
+// fragment's bonds at its atom `i`.
+pub spec fn has_nothing_more(fragment: Fragment, compound: Molecule, atoms: [Int], i: Int) -> Bool {
+  atom = atoms.get(i) else return false
+  every target in compound.bonds {
+    if compound.is_heavy_bond(target, atom) {
+      any bond in fragment.bonds() { bond.touches(i) and lands_on(bond, target, atoms) }
+    }
+  }
+}
+
+pub spec fn lands_on(bond: Bond, target: Bond, atoms: [Int]) -> Bool {
+  bond.low < atoms.size
+    and bond.high < atoms.size
+    and target.joins(atoms[bond.low], atoms[bond.high])
 }
 
 pub spec fn are_joined(graph: Molecule, a: Int, b: Int, choice: KindChoice) -> Bool {

@@ -7,11 +7,13 @@ import ./ring_model
 import ./samples
 
 pub data SketchBond { a: Int, symbol: Text, b: Int }
-pub data Sketch { atoms: List<Text>, bonds: List<SketchBond> }
+pub data Sketch { atoms: List<Text>, closed: Set<Int>, bonds: List<SketchBond> }
 
 pub fn Sketch.text(self) -> Text {
   bonds = @bonds.map(bond => "{bond.a}{bond.symbol}{bond.b}").join(",")
-  if bonds.is_empty() { @atoms.join(",") } else { "{@atoms.join(",")}/{bonds}" }
+  atoms =
+    List.filled_by(@atoms.size, i => @atoms[i] + if @closed.has(i) { "!" } else { "" }).join(",")
+  if bonds.is_empty() { atoms } else { "{atoms}/{bonds}" }
 }
 
 // Returns the sketch with each bond as the rule for aromatic rings counts it.
@@ -28,7 +30,7 @@ pub fn Sketch.counted(self) -> Sketch {
 
   graph = ring_model.counted(Molecule(atoms, bonds))
   Sketch {
-    atoms: @atoms,
+    ..self,
     bonds: @bonds.map(bond => SketchBond {
       ..bond,
       symbol: if bond.symbol == "~" { "~" } else { symbol_between(graph, bond.a, bond.b) },
@@ -47,7 +49,19 @@ fn Sketch.begins_at(self, compound: Molecule, place: [Int]) -> Bool {
 }
 
 pub fn Sketch.fits(self, compound: Molecule, place: [Int]) -> Bool {
-  place.size == @atoms.size and @begins_at(compound, place)
+  place.size == @atoms.size
+    and @begins_at(compound, place)
+    and @closed.all(i => @draws_every_bond(i, compound, place))
+}
+
+fn Sketch.draws_every_bond(self, i: Int, compound: Molecule, place: [Int]) -> Bool {
+  every other in 0..compound.atoms.size {
+    symbol_between(compound, place[i], other) == ""
+      or symbol_at(compound, other) == "H"
+      or @bonds.any(
+        bond => (bond.a == i and place[bond.b] == other) or (bond.b == i and place[bond.a] == other)
+      )
+  }
 }
 
 pub fn Sketch.is_in(self, compound: Molecule, chosen: List<Int> = []) -> Bool {
@@ -140,7 +154,11 @@ pub fn random_sketch(edit rng: random.Rng, graph: Molecule) -> Sketch {
   }
 
   rng.shuffle(edit bonds)
-  Sketch { atoms: chosen.map(atom => random_word(edit rng, symbol_at(graph, atom))), bonds }
+  Sketch {
+    atoms: chosen.map(atom => random_word(edit rng, symbol_at(graph, atom))),
+    closed: Set.of(List.filled_by(rng.below(4), _ => rng.below(chosen.size))),
+    bonds,
+  }
 }
 
 fn random_word(edit rng: random.Rng, symbol: Str) -> Text {

@@ -1,6 +1,6 @@
 // A graph of atoms and bonds, which may be a compound or the outline of a fragment.
 import server/store
-import ./elements { Element }
+import ./elements { Element, hydrogen }
 
 // These limits are far above what plants make. The last keeps each step of a comparison short.
 pub const max_atoms = 1_000
@@ -117,4 +117,19 @@ pub spec fn Bond.joins(self, a: Int, b: Int) -> Bool {
 
 pub spec fn Molecule.has_bond(self, a: Int, b: Int, kind: BondKind) -> Bool {
   any bond in @bonds { bond.joins(a, b) and bond.kind == kind }
+}
+
+// ## Heavy atoms, which are all but hydrogen
+
+// Whether the bond leads from `atom` to a heavy atom.
+pub spec fn Molecule.is_heavy_bond(self, bond: Bond, atom: Int) -> Bool {
+  bond.touches(atom) and @atoms.get(if bond.low == atom { bond.high } else { bond.low }) != hydrogen
+}
+
+pub spec fn Molecule.heavy_degree(self, atom: Int) -> Int {
+  @bonds.count(bond => @is_heavy_bond(bond, atom))
+}
+
+pub fn Molecule.count_heavy(self, links: [Link]) -> Int {
+  links.count(link => @atoms[link.atom] != hydrogen)
 }

@@ -25,7 +25,9 @@ fn words_of(text: Str) -> (List<Str>, List<Str>) {
 
 fn parse_element(word: Str) -> Element { elements.from_symbol(word) else fail Typo.unknown_element }
 
-fn parse_atom(word: Str) -> Atom { Atom { choice: parse_choice(word) } }
+fn parse_atom(word: Str) -> Atom {
+  Atom { choice: parse_choice(word.strip_suffix("!") else word), is_closed: word.ends_with("!") }
+}
 
 fn parse_choice(word: Str) -> ElementChoice {
   if word == "*" { return :not_hydrogen }

@@ -47,17 +47,25 @@ test "a graph may reach each limit, but not pass it" {
 // ## Marks
 
 test "a fragment's atoms may have marks" {
-  expect parse_fragment("S|Cl|N,*,H/0-1,1-2").atoms.map(atom => atom.choice)
-    == [:one_of([16, 17, 7]), :not_hydrogen, :only(1)]
+  for (text, is_closed) in [("S|Cl|N,*,H/0-1,1-2", false), ("S|Cl|N!,*!,H!/0-1,1-2", true)] {
+    atoms = parse_fragment(text).atoms
+    expect atoms.map(atom => atom.choice) == [:one_of([16, 17, 7]), :not_hydrogen, :only(1)]
+    expect atoms.all(atom => atom.is_closed == is_closed)
+  }
 }
 
 test "a list can't repeat an element, or have hydrogen" {
-  expect parse_fragment(each("C|C", "O|H", "H|O", "H|H", "C,N|O|N", "C|C,Xx")) fails Typo.bad_list
+  expect parse_fragment(
+    each("C|C", "O|H", "H|O", "H|H", "C,N|O|N", "C|C!", "C|C,Xx")
+  ) fails Typo.bad_list
 }
 
 test "any other malformed atom is an unknown element" {
   expect parse_fragment(
     each("", "C|", "|C", "|", "C||N", "C|Xx", "C|*", "H|*", "**", "C|C|Xx", "Xx,C|C")
+  ) fails Typo.unknown_element
+  expect parse_fragment(
+    each("!", "!C", "C!!", "C!|N", "C|N!!", "C|!", "C|C!!")
   ) fails Typo.unknown_element
 }
 
@@ -72,5 +80,5 @@ test "a bond with a tilde is checked like any other" {
 
 test "a compound has no marks" {
   expect parse("C,C/0~1") fails Typo.bad_bond
-  expect parse(each("N|O", "C|C", "*")) fails Typo.unknown_element
+  expect parse(each("N|O", "C|C", "*", "O!")) fails Typo.unknown_element
 }

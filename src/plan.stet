@@ -7,8 +7,16 @@ import ./molecule { Link, Molecule }
 // A bond to the atom of an earlier slot.
 pub data Tie { slot: Int, choice: KindChoice }
 
-// One atom of the fragment. `degree` is how many bonds it has.
-pub data Slot { atom: Int, choice: ElementChoice, degree: Int, ties: List<Tie> }
+// One atom of the fragment.
+pub data Slot {
+  atom: Int,
+  choice: ElementChoice,
+  degree: Int,  // How many bonds it has.
+  // A closed atom's bonds to heavy atoms are all matched by the time the slots are filled, so one
+  // more than it has is one too many. That can be told as soon as the atom is tried.
+  max_heavy_degree: Int?,
+  ties: List<Tie>,
+}
 
 pub type Plan {
   pub readonly fragment: Frozen<Fragment>,
@@ -33,6 +41,16 @@ pub type Plan {
     }
   }
 
+  // Just the closed atoms have a limit.
+  claim every slot in @slots {
+    if slot.max_heavy_degree is some(limit) {
+      @fragment.atoms[slot.atom].is_closed
+        and limit == @fragment.outline.counted.heavy_degree(slot.atom)
+    } else {
+      not @fragment.atoms[slot.atom].is_closed
+    }
+  }
+
   // Each of the fragment's bonds is asked for.
   claim every bond in @fragment.bonds() {
     is_tied(@slots, @slot_of_atom[bond.low], @slot_of_atom[bond.high], @fragment.choice_for(bond))
@@ -46,13 +64,19 @@ spec fn is_tied(slots: [Slot], a: Int, b: Int, choice: KindChoice) -> Bool {
 pub fn Plan.new(fragment: Frozen<Fragment>) -> Plan {
   claim identical(result.fragment, fragment)
 
-  links = fragment.outline.counted.links()
+  outline = fragment.outline.counted
+  links = outline.links()
   order = choose_order(fragment.atoms, links)
   slot_of_atom = inverse(order)
   slots = order.map(atom => Slot {
     atom,
     choice: fragment.atoms[atom].choice,
     degree: links[atom].size,
+    max_heavy_degree: if fragment.atoms[atom].is_closed {
+      outline.count_heavy(links[atom])
+    } else {
+      none
+    },
     ties: links[atom]
       .map(link => Tie {
         slot: slot_of_atom[link.atom],
@@ -136,6 +160,7 @@ pub spec fn Slot.accepts(self, compound: Molecule, placed: [Int], atom: Int) -> 
   0 <= atom < compound.atoms.size
     and @choice.allows(compound.atoms[atom])
     and compound.degree(atom) >= @degree
+    and (if @max_heavy_degree is some(limit) { compound.heavy_degree(atom) <= limit })
     and every tie in @ties {
       0 <= tie.slot < placed.size and are_joined(compound, atom, placed[tie.slot], tie.choice)
     }

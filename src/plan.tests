@@ -9,6 +9,7 @@ test "a plan starts at the rarest atom, follows the bonds, and ends with hydroge
     atom: 2,
     choice: :only(6),
     degree: 2,
+    max_heavy_degree: none,
     ties: [Tie { slot: 1, choice: :only(:single) }],
   }
 

@@ -20,6 +20,8 @@ test admits {
   "*,O/0-1", "N,O/0-1"                 => true   // Nor does a star count as carbon.
   "C,O/0~1", "C,O/0=1"                 => true   // A tilde doesn't count as single.
   "C,O,O/0~1,0=2", "C,O,O/0-1,0-2"     => false
+  "O!,O", "C,O"                        => false  // A closed atom still counts.
+  "C!,O!/0=1", "C,O/0-1"               => false
   "*,O,O", "C,N,O"                     => false
   "*,C,O/0-1,1=2", "C,C,O/0-1,1-2"     => false
 }
