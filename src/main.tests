@@ -341,6 +341,144 @@ test "a compound that the first release saved is found by another drawing" {
   })
 }
 
+// ## Marks
+
+// Expects just these hits, each with its atoms and its name, and nothing unchecked.
+fn expect_places(fragment: Str, hits: List<Text>) {
+  lines = hits.map(hit => "HIT s {hit}\n").join("")
+  expect send("chemist", "SEARCH s 99 {fragment}\n") == "OK\n{lines}DONE s {hits.size} 0\n"
+}
+
+fn expect_unchecked(fragment: Str, names: List<Text>) {
+  lines = names.map(name => "UNCHECKED s {name}\n").join("")
+  expect send("chemist", "SEARCH s 99 {fragment}\n") == "OK\n{lines}DONE s 0 {names.size}\n"
+}
+
+fn check_phenols() {
+  add("C,C,C,C,C,C,O,C/0:1,0:5,0-6,1:2,2:3,3:4,4:5,6-7", "anisole")
+  add("C,C,C,C,C,C,O,C,O/0:1,0:5,0-6,1:2,1-8,2:3,3:4,4:5,6-7", "guaiacol")
+  add("C,C,C,C,C,C,O/0=1,0-5,0-6,1-2,2=3,3-4,4=5", "phenol")
+  add("C,C,C,C,C,C,O,H/0:1,0:5,0-6,1:2,2:3,3:4,4:5,6-7", "phenol with H")
+
+  expect_places("C,O!/0-1", ["1,8 guaiacol", "0,6 phenol", "0,6 phenol with H"])
+  for free_phenol in [
+    "C,C,C,C,C,C,O!/0-1,0=5,0-6,1=2,2-3,3=4,4-5", "C,C,C,C,C,C,O!/0:1,0:5,0-6,1:2,2:3,3:4,4:5",
+  ] {
+    expect_hits(free_phenol, ["guaiacol", "phenol", "phenol with H"])
+  }
+
+  expect_places("C,O!,H/0-1,1-2", ["0,6,7 phenol with H"])
+  expect_hits("*,O,*/0-1,1-2", ["anisole", "guaiacol"])
+}
+
+fn check_carbonyls() {
+  add("C,C,O/0-1,1=2", "acetaldehyde")
+  add("C,C,O,N/0-1,1=2,1-3", "acetamide")
+  add("C,C,O,O/0-1,1=2,1-3", "acetic acid")
+  add("C,C,O,C/0-1,1=2,1-3", "acetone")
+  add("C,C,O,O,C/0-1,1=2,1-3,3-4", "methyl acetate")
+
+  expect_places("C,C!,O/0-1,1=2", ["0,1,2 acetaldehyde"])
+  expect_places("O,C,O!/0=1,1-2", ["2,1,3 acetic acid"])
+  expect_places("O,C,N|O/0=1,1-2", ["2,1,3 acetamide", "2,1,3 acetic acid", "2,1,3 methyl acetate"])
+  expect_hits("O,C,N|O!/0=1,1-2", ["acetamide", "acetic acid"])
+}
+
+fn check_closed_chains() {
+  add("C,C,C/0-1,0-2,1-2", "cyclopropane")
+  add("C,C,C/0-1,1-2", "propane")
+  add("O,H,H/0-1,0-2", "water")
+
+  expect_hits("C!,C!,C!/0-1,1-2", ["propane"])
+  expect_hits("C,C!,C/0-1,1-2", ["cyclopropane", "propane"])
+  expect_places("*!", ["0 water"])
+}
+
+fn check_bonds_of_any_kind() {
+  add("C,C,C,C,C,C,C,C,C,O,O/0=1,0-5,0-9,1-2,2=3,3-4,4=5,5-6,6=7,7-8,8-9,8=10", "coumarin")
+  add("C,C,C,C,C,C/0=1,0-5,1-2,2-3,3-4,4-5", "cyclohexene")
+
+  expect_places("O,C,O/0~1,1=2", ["3,1,2 acetic acid", "9,8,10 coumarin", "3,1,2 methyl acetate"])
+  expect_hits("C,C,C,C,C,C/0~1,0-5,1-2,2-3,3-4,4-5", ["cyclohexene"])
+  expect_hits("C,C,C/0~1,0~2,1~2", ["cyclopropane"])
+}
+
+fn check_marks_in_rings() {
+  add("C,C,C,C,C/0-1,0-4,1=2,2-3,3=4", "cyclopentadiene")
+  add(
+    "C,C,C,C,C,C,C,C,C,C,C,C,C/0-1,0-4,1:2,1:5,2-3,2:8,3:4,3:9,4:12,5:6,6:7,7:8,9:10,10:11,11:12",
+    "fluorene",
+  )
+  add("O,C,C,C,C/0-1,0-4,1=2,2-3,3=4", "furan")
+  add("N,C,C,C,C,C/0=1,0-5,1-2,2=3,3-4,4=5", "pyridine")
+  add("S,C,C,C,C/0:1,0:4,1:2,2:3,3:4", "thiophene")
+
+  expect_hits("*,C,C,C,C,C/0=1,0-5,1-2,2=3,3-4,4=5", [
+    "anisole", "coumarin", "fluorene", "guaiacol", "phenol", "phenol with H", "pyridine",
+  ])
+  expect_hits("O|S,C,C,C,C/0-1,0-4,1=2,2-3,3=4", ["furan", "thiophene"])
+  expect_hits("C|O,C,C,C,C/0-1,0-4,1=2,2-3,3=4", ["cyclopentadiene"])
+  expect_hits("O|C,C,C,C,C/0-1,0-4,1=2,2-3,3=4", ["furan"])
+  expect_hits("O|C,C,C,C,C/0~1,0~4,1:2,2~3,3:4", ["fluorene", "furan"])
+  expect_hits("*,C,C,C,C/0~1,0~4,1~2,2~3,3~4", [
+    "cyclopentadiene", "fluorene", "furan", "thiophene",
+  ])
+}
+
+fn check_refused_marks() {
+  for (fragments, reason) in [
+    ("C|C O|H", "bad_list"),
+    ("C| C|Xx C|* C!|N C!! !", "unknown_element"),
+    ("C,C/0~~1", "bad_bond"),
+    ("C,C/0~1,0-1", "repeated_bond"),
+  ] {
+    for fragment in fragments.words() {
+      expect send("chemist", "SEARCH s 99 {fragment}\n") == "ERR {reason}\n"
+    }
+  }
+
+  expect send("curator", "ADD N|O x\nADD * x\nADD O! x\n") == "ERR unknown_element\n".repeat(3)
+  expect send("curator", "ADD C,C/0~1 x\nGET x\n") == "ERR bad_bond\nERR no_such_compound\n"
+}
+
+fn check_screen_in_one_step() {
+  expect_unchecked("S,*/0~1", ["thiophene"])
+  expect_unchecked("N|S,*/0~1", ["acetamide", "pyridine", "thiophene"])
+  expect_unchecked("*,C,O!/0~1,1=2", [
+    "acetaldehyde", "acetamide", "acetic acid", "acetone", "coumarin", "methyl acetate",
+  ])
+}
+
+fn check_long_chain_of_lists() {
+  add(samples.chain("C", "-", 60), "wax")
+  expect_hits(samples.chain("C|N|O", "~", 60), ["wax"])
+}
+
+fn restart(flags: List<Text>) {
+  send_sigterm()
+  close("chemist")
+  start(["--listen", "127.0.0.1:8090"] + flags)
+}
+
+// Each part searches what the earlier ones added, as well as its own compounds.
+test "a fragment's marks find a class of compounds, and nothing else" {
+  scenarios.run(main, settings: ["--listen", "127.0.0.1:8090"], () => {
+    check_phenols()
+    check_carbonyls()
+    check_closed_chains()
+    check_bonds_of_any_kind()
+    check_marks_in_rings()
+    check_refused_marks()
+
+    close("curator")
+    restart(["--work-limit", "1"])
+    check_screen_in_one_step()
+
+    restart([])
+    check_long_chain_of_lists()
+  })
+}
+
 // ## Timeouts
 
 // Work takes no time here, so the search is drawn out by a client that's slow to read. It has 300

@@ -25,6 +25,11 @@ pub fn random_graph(edit rng: random.Rng, max_atoms: Size) -> Molecule {
 
 pub fn unmarked(graph: Molecule) -> Fragment { notation.parse_fragment(notation.write(graph)) }
 
+pub fn chain(atom: Str, bond: Str, size: Size) -> Text {
+  bonds = List.filled_by(size - 1, i => "{i}{bond}{i + 1}")
+  "{List.filled(size, atom).join(",")}/{bonds.join(",")}"
+}
+
 pub fn carbon_ring(size: Size) -> Text {
   carbons(size, List.filled_by(size, i => "{i}-{(i + 1) % size}"))
 }
