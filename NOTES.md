@@ -31,6 +31,7 @@ None.
   in a ring, unless one of those bonds is at a closed atom. A fragment may be in several unconnected
   pieces.
 - The order of a list matters only to which of the fragment's rings are aromatic.
+- A compound with fewer atoms than the fragment is never listed as unchecked, whatever the marks.
 - `H!` is allowed, and is closed like any other atom.
 - An atom gets `bad_list` only if it's otherwise well formed, so `C|C|Xx` and `H|*` get
   `unknown_element`. If several atoms are malformed, the first decides.

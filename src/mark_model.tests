@@ -79,7 +79,8 @@ pub fn Sketch.passes_screen(self, compound: Molecule) -> Bool {
     .filter(bond => bond.symbol != "~" and is_alone(@atoms[bond.a]) and is_alone(@atoms[bond.b]))
     .map(bond => pair(@atoms[bond.a], bond.symbol, @atoms[bond.b]))
 
-  has_enough(symbols, alone)
+  @atoms.size <= symbols.size
+    and has_enough(symbols, alone)
     and has_enough(pairs, wanted_pairs)
     and @atoms.all(word => not word.has('|') or symbols.any(symbol => names(word, symbol)))
 }

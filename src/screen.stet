@@ -1,5 +1,5 @@
-// The quick screen, which rules a compound out if it has too few atoms of some element, too few
-// bonds of some type, or no element of one of the fragment's lists.
+// The quick screen, which rules a compound out if it has too few atoms in all or of some element,
+// too few bonds of some type, or no element of one of the fragment's lists.
 import bitset { BitSet }
 import ./counting
 import ./elements { Element }
@@ -49,7 +49,8 @@ pub fn Screen.admits(self, compound: Molecule) -> Bool {
     match_meets_counts(self, compound, atoms)
   }
 
-  @atoms.all(((element, count)) => count <= count_atoms(compound, element))
+  @fragment.atoms.size <= compound.atoms.size
+    and @atoms.all(((element, count)) => count <= count_atoms(compound, element))
     and @bonds.all(((bond_type, count)) => count <= count_bonds(compound, bond_type))
     and has_one_of_each(compound, @lists)
 }
@@ -102,13 +103,14 @@ fn BondType.new(kind: BondKind, a: Element, b: Element) -> BondType {
 
 pub spec fn Screen.is_met_by(self, compound: Molecule) -> Bool {
   fragment = @fragment.value
-  every atom in fragment.atoms {
-    match atom.choice {
-      :only(element) => atoms_needed(fragment, element) <= count_atoms(compound, element)
-      :one_of(list) => any element in list { compound.atoms.has(element) }
-      :not_hydrogen => true
+  fragment.atoms.size <= compound.atoms.size
+    and every atom in fragment.atoms {
+      match atom.choice {
+        :only(element) => atoms_needed(fragment, element) <= count_atoms(compound, element)
+        :one_of(list) => any element in list { compound.atoms.has(element) }
+        :not_hydrogen => true
+      }
     }
-  }
     and every bond in fragment.bonds() {
       if type_needed(fragment, bond) is some(bond_type) {
         bonds_needed(fragment, bond_type) <= count_bonds(compound, bond_type)
@@ -121,6 +123,7 @@ proof fn match_meets_counts(screen: Screen, compound: Molecule, atoms: [Int]) {
   claim screen.is_met_by(compound)
 
   fragment = screen.fragment.value
+  pigeonhole_in_range(atoms, atom => atom, 0, compound.atoms.size)
   prove every element: Element {
     atoms_needed(fragment, element) <= count_atoms(compound, element)
   } by {

@@ -22,6 +22,7 @@ test admits {
   "C,O,O/0~1,0=2", "C,O,O/0-1,0-2"     => false
   "O!,O", "C,O"                        => false  // A closed atom still counts.
   "C!,O!/0=1", "C,O/0-1"               => false
+  "*,*,C|O", "C,O"                     => false  // There are too few atoms in all.
   "*,O,O", "C,N,O"                     => false
   "*,C,O/0-1,1=2", "C,C,O/0-1,1-2"     => false
 }
