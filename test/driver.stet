@@ -28,6 +28,11 @@ pub fn ring(element: Str, size: Size) -> Text {
   "{List.filled(size, element).join(",")}/{bonds.join(",")}"
 }
 
+pub fn chain(atom: Str, bond: Str, size: Size) -> Text {
+  bonds = List.filled_by(size - 1, i => "{i}{bond}{i + 1}")
+  "{List.filled(size, atom).join(",")}/{bonds.join(",")}"
+}
+
 pub fn grid(side: Size) -> Text {
   var bonds = List<Text>()
   for i in 0..side * side {

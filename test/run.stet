@@ -3,7 +3,7 @@
 import net
 import tasks
 import server/listener
-import ./driver { ask, expect_line, grid, read_line, ring, with_client }
+import ./driver { ask, chain, expect_line, grid, read_line, ring, with_client }
 
 const loaders = 40
 const compounds_per_loader = 500
@@ -11,6 +11,7 @@ const compounds_per_loader = 500
 fn main() {
   port = driver.server_port()
   server = driver.start_server(port)
+  check_many_marks(port)
   check_many_compounds(port)
   check_largest_graph(port)
 
@@ -43,17 +44,34 @@ fn check_many_compounds(port: net.Port) {
   }))
 }
 
-// The most atoms and bonds, with the longest symbols and the longest name.
+// The most atoms and bonds, with the longest symbols and the longest name. With its marks, it
+// nearly fills a line.
 fn check_largest_graph(port: net.Port) {
   second_neighbors = List.filled_by(1_000, i => "{i}={(i + 2) % 1_000}")
   graph = "{ring("Si", 1_000)},{second_neighbors.join(",")}"
+  marked = graph.replace("Si", "Ge|Sn|Pb|Og|Si!").replace("-", "~").replace("=", "~")
   name = "n".repeat(1_000)
   with_client(port, client => {
     ask(edit client, "ADD {graph} {name}", "OK")
-    ask(edit client, "SEARCH s 1 {graph}", "OK")
-    hit = read_hit(edit client)
-    if hit.name != name or Set.of(hit.atoms).size != 1_000 { panic("the largest hit is wrong") }
+    for fragment in [graph, marked] {
+      ask(edit client, "SEARCH s 1 {fragment}", "OK")
+      hit = read_hit(edit client)
+      if hit.name != name or Set.of(hit.atoms).size != 1_000 { panic("the largest hit is wrong") }
+      expect_line(edit client, "DONE s 1 0")
+    }
+  })
+}
+
+// Nobody could try these marks' combinations one by one.
+fn check_many_marks(port: net.Port) {
+  with_client(port, client => {
+    ask(edit client, "ADD {chain("C", "-", 60)} wax", "OK")
+    began = Clock.monotonic()
+    ask(edit client, "SEARCH s 1 {chain("C|N|O", "~", 60)}", "OK")
+    if read_hit(edit client).name != "wax" { panic("the wax wasn't found") }
     expect_line(edit client, "DONE s 1 0")
+    if Clock.monotonic() - began > 1s { panic("a chain of lists took over a second") }
+    ask(edit client, "REMOVE wax", "OK")
   })
 }
 

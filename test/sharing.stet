@@ -16,6 +16,8 @@ fn main() {
     with_client(port, client => check_tangle(edit client, graph))
   }
 
+  with_client(port, client => check_line_of_lists(edit client))
+
   with_client(port, client => {
     ask(edit client, "ADD {grid(20)} grid", "OK")
     ask(edit client, "ADD {ring("C", 101)} zigzag ring", "OK")
@@ -64,6 +66,14 @@ fn check_tangle(edit client: listener.Connection, graph: Str) {
   if not read_line(edit client).ends_with(" tangle") { panic("the tangle wasn't found") }
   expect_line(edit client, "DONE s 1 0")
   ask(edit client, "REMOVE tangle", "OK")
+}
+
+// These nearly fill a line, with the symbols that take longest to look up.
+fn check_line_of_lists(edit client: listener.Connection) {
+  fragment = List.filled(1_000, "Og|Ts|Lv|Mc|Fl|Nh|Cn|Rg|Ds|Mt!").join(",")
+  if every _ in 0..10 { time_to_take_in(edit client, fragment) > 100ms } {
+    panic("a line of lists held up the server")
+  }
 }
 
 // The collection is empty, so the search itself takes no time.
