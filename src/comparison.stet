@@ -126,7 +126,7 @@ fn next_candidate(slot: Slot, links: [List<Link>], placed: [Int], start: Int) ->
 }
 
 fn fits(slot: Slot, compound: Molecule, links: [List<Link>], placed: [Int], atom: Int) -> Bool {
-  proved require compound.has_links(links)
+  proved require compound.has_links(links) and compound.has_heavy_links(links)
   claim result == slot.accepts(compound, placed, atom)
 
   slot.choice.allows(compound.atoms[atom])

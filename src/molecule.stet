@@ -74,12 +74,17 @@ pub data Link { atom: Int, kind: BondKind }
 
 // Returns each atom's links.
 pub fn Molecule.links(self) -> List<List<Link>> {
-  claim @has_links(result)
+  claim @has_links(result) and @has_heavy_links(result)
 
   var links = List.filled(@atoms.size, List<Link>())
   for done, bond in @bonds {
     invariant every atom, own in links {
       own.size == @bonds[..done].count(each => each.touches(atom))
+    }
+
+    invariant every atom, own in links {
+      own.count(link => @is_heavy(link.atom))
+        == @bonds[..done].count(each => @is_heavy_bond(each, atom))
     }
 
     invariant every each in @bonds[..done] { is_listed(each, links) }
@@ -121,15 +126,25 @@ pub spec fn Molecule.has_bond(self, a: Int, b: Int, kind: BondKind) -> Bool {
 
 // ## Heavy atoms, which are all but hydrogen
 
+pub spec fn Molecule.is_heavy(self, atom: Int) -> Bool { @atoms.get(atom) != hydrogen }
+
 // Whether the bond leads from `atom` to a heavy atom.
 pub spec fn Molecule.is_heavy_bond(self, bond: Bond, atom: Int) -> Bool {
-  bond.touches(atom) and @atoms.get(if bond.low == atom { bond.high } else { bond.low }) != hydrogen
+  (bond.low == atom and @is_heavy(bond.high)) or (bond.high == atom and @is_heavy(bond.low))
 }
 
 pub spec fn Molecule.heavy_degree(self, atom: Int) -> Int {
   @bonds.count(bond => @is_heavy_bond(bond, atom))
 }
 
+pub spec fn Molecule.has_heavy_links(self, links: [List<Link>]) -> Bool {
+  every atom, own in links {
+    own.count(link => @is_heavy(link.atom)) == @heavy_degree(atom)
+  }
+}
+
 pub fn Molecule.count_heavy(self, links: [Link]) -> Int {
+  claim result == links.count(link => @is_heavy(link.atom))
+
   links.count(link => @atoms[link.atom] != hydrogen)
 }

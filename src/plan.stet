@@ -1,7 +1,9 @@
 // The order in which a fragment's atoms are placed on a compound, and what each of them needs.
 import ./counting
 import ./elements { Element, carbon }
-import ./fragment { Atom, ElementChoice, Fragment, KindChoice, are_joined, is_match }
+import ./fragment {
+  Atom, ElementChoice, Fragment, KindChoice, are_joined, has_all_drawn, has_nothing_more, is_match,
+}
 import ./molecule { Link, Molecule }
 
 // A bond to the atom of an earlier slot.
@@ -35,9 +37,7 @@ pub type Plan {
   }
   claim every at, slot in @slots {
     every tie in slot.ties {
-      0 <= tie.slot < at and any bond in @fragment.bonds() {
-        bond.joins(slot.atom, @slots[tie.slot].atom) and tie.choice == @fragment.choice_for(bond)
-      }
+      0 <= tie.slot < at and has_tie(@fragment.value, slot.atom, @slots[tie.slot].atom, tie.choice)
     }
   }
 
@@ -56,6 +56,10 @@ pub type Plan {
     is_tied(@slots, @slot_of_atom[bond.low], @slot_of_atom[bond.high], @fragment.choice_for(bond))
   }
 
+spec fn has_tie(fragment: Fragment, a: Int, b: Int, choice: KindChoice) -> Bool {
+  any bond in fragment.bonds() { bond.joins(a, b) and choice == fragment.choice_for(bond) }
+}
+
 spec fn is_tied(slots: [Slot], a: Int, b: Int, choice: KindChoice) -> Bool {
   0 <= max(a, b) < slots.size
     and any tie in slots[max(a, b)].ties { tie.slot == min(a, b) and tie.choice == choice }
@@ -68,6 +72,12 @@ pub fn Plan.new(fragment: Frozen<Fragment>) -> Plan {
   links = outline.links()
   order = choose_order(fragment.atoms, links)
   slot_of_atom = inverse(order)
+  prove every atom, own in links {
+    every link in own {
+      has_tie(fragment.value, atom, link.atom, fragment.kind_choice(atom, link.atom, link.kind))
+    }
+  }
+
   slots = order.map(atom => Slot {
     atom,
     choice: fragment.atoms[atom].choice,
@@ -77,21 +87,55 @@ pub fn Plan.new(fragment: Frozen<Fragment>) -> Plan {
     } else {
       none
     },
-    ties: links[atom]
-      .map(link => Tie {
-        slot: slot_of_atom[link.atom],
-        choice: fragment.kind_choice(atom, link.atom, link.kind),
-      })
-      .filter(tie => tie.slot < slot_of_atom[atom]),
+    ties: ties_of(fragment.value, links[atom], atom, slot_of_atom),
   })
 
+  prove every bond in fragment.bonds() {
+    is_tied(slots, slot_of_atom[bond.low], slot_of_atom[bond.high], fragment.choice_for(bond))
+  } by {
+    prove fragment.kind_choice(bond.high, bond.low, bond.kind) == fragment.choice_for(bond)
+    cases slot_of_atom[bond.low] < slot_of_atom[bond.high]
+  }
+
   Plan { fragment, slots, slot_of_atom }
+}
+
+// Returns those of an atom's bonds that lead to earlier slots.
+fn ties_of(fragment: Fragment, links: [Link], atom: Int, slot_of_atom: [Int]) -> List<Tie> {
+  claim every tie in result {
+    tie.slot < slot_of_atom[atom] and any link in links {
+      tie.slot == slot_of_atom[link.atom]
+        and tie.choice == fragment.kind_choice(atom, link.atom, link.kind)
+    }
+  }
+
+  claim every link in links {
+    slot_of_atom[link.atom] >= slot_of_atom[atom] or any tie in result {
+      tie.slot == slot_of_atom[link.atom]
+        and tie.choice == fragment.kind_choice(atom, link.atom, link.kind)
+    }
+  }
+
+  links
+    .map(link => Tie {
+      slot: slot_of_atom[link.atom],
+      choice: fragment.kind_choice(atom, link.atom, link.kind),
+    })
+    .filter(tie => tie.slot < slot_of_atom[atom])
 }
 
 // Takes a compound's atom for each slot, and returns them in the order of the fragment's atoms.
 pub fn Plan.in_fragment_order(self, placed: [Int]) -> List<Int> {
   claim every compound: Molecule {
     if @allows(compound, placed) { is_match(@fragment.value, compound, result) }
+  }
+
+  prove every compound: Molecule {
+    if @is_filled_by(compound, placed) {
+      is_match(@fragment.value, compound, @slot_of_atom.map(slot => placed[slot]))
+    }
+  } by {
+    if @is_filled_by(compound, placed) { filled_slots_match(self, compound, placed) }
   }
 
   @slot_of_atom.map(slot => placed[slot])
@@ -193,5 +237,29 @@ proof fn match_fills_slots(plan: Plan, compound: Molecule, atoms: [Int]) {
 
   prove every slot in plan.slots { compound.degree(atoms[slot.atom]) >= slot.degree } by {
     counting.has_enough_degree(plan.fragment.value, compound, atoms, slot.atom)
+  }
+
+  prove every slot in plan.slots {
+    if slot.max_heavy_degree is some(limit) { compound.heavy_degree(atoms[slot.atom]) <= limit }
+  } by {
+    if slot.max_heavy_degree is not none {
+      counting.drawn_bonds_are_few(plan.fragment.value, compound, atoms, slot.atom)
+    }
+  }
+}
+
+proof fn filled_slots_match(plan: Plan, compound: Molecule, placed: [Int]) {
+  require plan.is_filled_by(compound, placed)
+  claim is_match(plan.fragment.value, compound, plan.slot_of_atom.map(slot => placed[slot]))
+
+  fragment = plan.fragment.value
+  atoms = plan.slot_of_atom.map(slot => placed[slot])
+  prove has_all_drawn(fragment, compound, atoms)
+  prove every i, atom in fragment.atoms {
+    if atom.is_closed { has_nothing_more(fragment, compound, atoms, i) }
+  } by {
+    if atom.is_closed {
+      counting.few_bonds_are_all_drawn(fragment, compound, atoms, i)
+    }
   }
 }

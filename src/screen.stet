@@ -18,6 +18,23 @@ pub type Screen {
 }
   claim every (element, count) in @atoms { count == atoms_needed(@fragment.value, element) }
   claim every (bond_type, count) in @bonds { count == bonds_needed(@fragment.value, bond_type) }
+  claim every bits in @lists {
+    any atom in @fragment.atoms { atom.choice is :one_of(list) and has_just(bits, list) }
+  }
+
+  // Nothing that the fragment asks for is left out.
+  claim every atom in @fragment.atoms {
+    match atom.choice {
+      :only(element) => any (named, _) in @atoms { named == element }
+      :one_of(list) => any bits in @lists { has_just(bits, list) }
+      :not_hydrogen => true
+    }
+  }
+  claim every bond in @fragment.bonds() {
+    if type_needed(@fragment.value, bond) is some(needed) {
+      any (bond_type, _) in @bonds { bond_type == needed }
+    }
+  }
 
 pub fn Screen.new(fragment: Frozen<Fragment>) -> Screen {
   claim identical(result.fragment, fragment)
@@ -26,6 +43,10 @@ pub fn Screen.new(fragment: Frozen<Fragment>) -> Screen {
   named =
     wanted.atoms.filter_map(atom => if atom.choice is :only(element) { element } else { none })
   types = wanted.bonds().filter_map(bond => type_needed(wanted, bond))
+  prove every bond in wanted.bonds() {
+    if type_needed(wanted, bond) is some(needed) { types.has(needed) }
+  }
+
   Screen {
     fragment,
     atoms: Set.of(named).keys().map(element => (element, atoms_needed(wanted, element))),
@@ -56,6 +77,10 @@ pub fn Screen.admits(self, compound: Molecule) -> Bool {
 }
 
 fn has_one_of_each(compound: Molecule, lists: [BitSet]) -> Bool {
+  claim result == every bits in lists {
+    any element in compound.atoms { bits.has(element) }
+  }
+
   if lists.is_empty() { return true }
 
   present = bits_of(compound.atoms)
@@ -63,8 +88,14 @@ fn has_one_of_each(compound: Molecule, lists: [BitSet]) -> Bool {
 }
 
 fn bits_of(members: [Element]) -> BitSet {
+  claim has_just(result, members)
+
   var bits = BitSet()
-  for element in members { bits.add(element) }
+  for done, element in members {
+    invariant has_just(bits, members[..done])
+
+    bits.add(element)
+  }
 
   bits
 }
@@ -101,19 +132,25 @@ fn BondType.new(kind: BondKind, a: Element, b: Element) -> BondType {
   BondType { kind, lighter: min(a, b), heavier: max(a, b) }
 }
 
+spec fn has_just(bits: BitSet, members: [Element]) -> Bool {
+  every number: Int {
+    bits.has(number) == any element in members { element == number }
+  }
+}
+
+// The screen's rule, in terms of the fragment alone.
 pub spec fn Screen.is_met_by(self, compound: Molecule) -> Bool {
   fragment = @fragment.value
   fragment.atoms.size <= compound.atoms.size
-    and every atom in fragment.atoms {
-      match atom.choice {
-        :only(element) => atoms_needed(fragment, element) <= count_atoms(compound, element)
-        :one_of(list) => any element in list { compound.atoms.has(element) }
-        :not_hydrogen => true
-      }
+    and every element: Element {
+      atoms_needed(fragment, element) <= count_atoms(compound, element)
     }
-    and every bond in fragment.bonds() {
-      if type_needed(fragment, bond) is some(bond_type) {
-        bonds_needed(fragment, bond_type) <= count_bonds(compound, bond_type)
+    and every bond_type: BondType {
+      bonds_needed(fragment, bond_type) <= count_bonds(compound, bond_type)
+    }
+    and every atom in fragment.atoms {
+      if atom.choice is :one_of(list) {
+        any element in compound.atoms { list.has(element) }
       }
     }
 }
