@@ -1,4 +1,5 @@
 // What a search looks for, and what a match is. A fragment is a graph that may have marks.
+import ./aromaticity { are_bonded }
 import ./elements { Element, carbon, hydrogen }
 import ./molecule { Bond, BondKind, Molecule }
 import ./structure { Structure, are_redrawings, drawing_makes_no_difference }
@@ -9,6 +10,8 @@ pub type ElementList = List<Element> where it.size >= 2 and not it.has(hydrogen)
 pub type ElementChoice = only(Element) | one_of(ElementList) | not_hydrogen
 
 pub fn ElementChoice.allows(self, element: Element) -> Bool {
+  claim result == fits_element(self, element)
+
   match self {
     :only(named) => element == named
     :one_of(list) => list.has(element)
@@ -28,6 +31,8 @@ fn ElementChoice.in_outline(self) -> Element {
 pub type KindChoice = only(BondKind) | any_kind
 
 pub fn KindChoice.allows(self, kind: BondKind) -> Bool {
+  claim result == fits_kind(self, kind)
+
   if self is :only(named) { kind == named } else { true }
 }
 
@@ -46,9 +51,13 @@ pub type Fragment {
   pub readonly outline: Structure,
   any_kind: Set<(Int, Int)>,  // The two atoms of each `~`, with the lower first.
 }
-  claim @outline.drawn.atoms == @atoms.map(atom => atom.choice.in_outline())
+  claim @outline.drawn.atoms.size == @atoms.size
+  claim every i, atom in @atoms { stands_for(@outline.drawn.atoms[i], atom.choice) }
 
 pub fn Fragment.new(take atoms: List<Atom>, bonds: [DrawnBond]) -> Fragment {
+  claim if succeeds { result.atoms == old atoms and result.is_drawn_with(bonds) }
+
+  prove bonds.map(bond => bond.in_outline()) == bonds.map(bond => without_tilde(bond))
   outline =
     Molecule(atoms.map(atom => atom.choice.in_outline()), bonds.map(bond => bond.in_outline()))
   any_kind =
@@ -62,7 +71,44 @@ pub fn Fragment.bonds(self) -> [Bond] { @outline.counted.bonds }
 // Returns what the bond between two atoms asks for, given the kind that it counts as in the
 // outline.
 pub fn Fragment.kind_choice(self, a: Int, b: Int, counted: BondKind) -> KindChoice {
+  claim if @has_tilde(a, b) {
+    result is :any_kind
+  } else {
+    result is :only(kind) and kind == counted
+  }
+
   if @any_kind.has((min(a, b), max(a, b))) { :any_kind } else { :only(counted) }
+}
+
+// ## What the marks mean for aromatic rings
+
+// A list is taken as its first element, and `*` as carbon.
+pub spec fn stands_for(element: Element, choice: ElementChoice) -> Bool {
+  (choice is :only(named) and named == element)
+    or (choice is :one_of(list) and list.first() == element)
+    or (choice is :not_hydrogen and element == 6)
+}
+
+// Whether the outline has just these bonds, with each `~` taken as single, and just those are
+// marked.
+pub spec fn Fragment.is_drawn_with(self, bonds: [DrawnBond]) -> Bool {
+  is_permutation(@outline.drawn.bonds, bonds.map(bond => without_tilde(bond)))
+    and every bond in @bonds() {
+      @has_tilde(bond.low, bond.high) == any drawn in bonds {
+        drawn.low == bond.low and drawn.high == bond.high and drawn.choice is :any_kind
+      }
+    }
+}
+
+pub spec fn without_tilde(bond: DrawnBond) -> Bond {
+  match bond.choice {
+    :only(kind) => Bond { low: bond.low, high: bond.high, kind }
+    :any_kind => Bond { low: bond.low, high: bond.high, kind: :single }
+  }
+}
+
+pub spec fn Fragment.has_tilde(self, a: Int, b: Int) -> Bool {
+  if a < b { @any_kind.has((a, b)) } else { @any_kind.has((b, a)) }
 }
 
 // ## What a match is
@@ -80,7 +126,8 @@ pub spec fn has_all_drawn(fragment: Fragment, compound: Molecule, atoms: [Int]) 
   atoms.size == fragment.atoms.size
     and atoms.all_distinct(atom => atom)
     and every i, atom in atoms {
-      0 <= atom < compound.atoms.size and fragment.atoms[i].choice.allows(compound.atoms[atom])
+      0 <= atom < compound.atoms.size
+        and fits_element(fragment.atoms[i].choice, compound.atoms[atom])
     }
     and every bond in fragment.bonds() {
       are_joined(compound, atoms[bond.low], atoms[bond.high], fragment.choice_for(bond))
@@ -104,16 +151,56 @@ pub spec fn lands_on(bond: Bond, target: Bond, atoms: [Int]) -> Bool {
     and target.joins(atoms[bond.low], atoms[bond.high])
 }
 
+pub spec fn fits_element(choice: ElementChoice, element: Element) -> Bool {
+  (choice is :only(named) and named == element)
+    or (choice is :one_of(list) and any each in list { each == element })
+    or (choice is :not_hydrogen and element != 1)
+}
+
+pub spec fn fits_kind(choice: KindChoice, kind: BondKind) -> Bool {
+  choice is :any_kind or choice == :only(kind)
+}
+
 pub spec fn are_joined(graph: Molecule, a: Int, b: Int, choice: KindChoice) -> Bool {
-  any bond in graph.bonds { bond.joins(a, b) and choice.allows(bond.kind) }
+  any bond in graph.bonds { bond.joins(a, b) and fits_kind(choice, bond.kind) }
 }
 
 pub spec fn Fragment.choice_for(self, bond: Bond) -> KindChoice {
-  @kind_choice(bond.low, bond.high, bond.kind)
+  if @has_tilde(bond.low, bond.high) { :any_kind } else { :only(bond.kind) }
 }
 
 pub spec fn Fragment.is_absent_from(self, compound: Molecule) -> Bool {
   every atoms: List<Int> { not is_match(self, compound, atoms) }
+}
+
+// ## What follows from that
+
+// Every neighbor of a closed atom's match is a hydrogen, or a neighbor in the fragment too.
+pub proof fn closed_atom_has_no_other_neighbor(
+  fragment: Fragment,
+  compound: Molecule,
+  atoms: [Int],
+  i: Int,
+  neighbor: Int,
+) {
+  require is_match(fragment, compound, atoms), 0 <= i < atoms.size, fragment.atoms[i].is_closed
+  require are_bonded(compound, atoms[i], neighbor)
+  claim compound.atoms[neighbor] == 1 or any j, atom in atoms {
+    atom == neighbor and are_bonded(fragment.outline.drawn, i, j)
+  }
+}
+
+// A fragment without marks asks for just its elements, and its bonds as they count.
+pub proof fn unmarked_match_is_plain(fragment: Fragment, compound: Molecule, atoms: [Int]) {
+  require every atom in fragment.atoms { atom.choice is :only(_) and not atom.is_closed }
+  require every bond in fragment.bonds() { not fragment.has_tilde(bond.low, bond.high) }
+  claim is_match(fragment, compound, atoms)
+    == (atoms.size == fragment.atoms.size
+      and atoms.all_distinct(atom => atom)
+      and every i, atom in atoms { compound.atoms.get(atom) == fragment.outline.drawn.atoms[i] }
+      and every bond in fragment.bonds() {
+        compound.has_bond(atoms[bond.low], atoms[bond.high], bond.kind)
+      })
 }
 
 // A fragment is found in every drawing of its own aromatic rings.

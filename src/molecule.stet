@@ -40,6 +40,10 @@ pub fn Bond.between(a: Int, b: Int, kind: BondKind) -> Bond {
 }
 
 pub fn Molecule.new(take atoms: List<Element>, take bonds: List<Bond>) -> Molecule {
+  claim if succeeds {
+    result.atoms == old atoms and is_permutation(result.bonds, old bonds)
+  }
+
   if atoms.is_empty() { fail Flaw.no_atoms }
   if atoms.size > max_atoms or bonds.size > max_bonds { fail Flaw.too_large }
 

@@ -110,6 +110,11 @@ fn bonds_needed(fragment: Fragment, bond_type: BondType) -> Int {
 
 // Returns none if bonds of several types would do.
 fn type_needed(fragment: Fragment, bond: Bond) -> BondType? {
+  claim (result is not none)
+    == (fragment.atoms[bond.low].choice is :only(_)
+      and fragment.atoms[bond.high].choice is :only(_)
+      and not fragment.has_tilde(bond.low, bond.high))
+
   :only(a) = fragment.atoms[bond.low].choice else return none
   :only(b) = fragment.atoms[bond.high].choice else return none
   :only(kind) = fragment.kind_choice(bond.low, bond.high, bond.kind) else return none
@@ -129,6 +134,10 @@ fn type_of(graph: Molecule, bond: Bond) -> BondType {
 }
 
 fn BondType.new(kind: BondKind, a: Element, b: Element) -> BondType {
+  // Bonds that differ in their kind or their elements are counted apart.
+  claim result.kind == kind
+    and ((result.lighter, result.heavier) == (a, b) or (result.lighter, result.heavier) == (b, a))
+
   BondType { kind, lighter: min(a, b), heavier: max(a, b) }
 }
 
