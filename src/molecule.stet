@@ -82,6 +82,7 @@ pub fn Molecule.links(self) -> List<List<Link>> {
 
   var links = List.filled(@atoms.size, List<Link>())
   for done, bond in @bonds {
+    // Each atom has one link for each of its bonds so far.
     invariant every atom, own in links {
       own.size == @bonds[..done].count(each => each.touches(atom))
     }

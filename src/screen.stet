@@ -42,21 +42,32 @@ pub fn Screen.new(fragment: Frozen<Fragment>) -> Screen {
   wanted = fragment.value
   named =
     wanted.atoms.filter_map(atom => if atom.choice is :only(element) { element } else { none })
-  types = wanted.bonds().filter_map(bond => type_needed(wanted, bond))
-  prove every bond in wanted.bonds() {
-    if type_needed(wanted, bond) is some(needed) { types.has(needed) }
-  }
-
   Screen {
     fragment,
     atoms: Set.of(named).keys().map(element => (element, atoms_needed(wanted, element))),
-    bonds: Set.of(types).keys().map(bond_type => (bond_type, bonds_needed(wanted, bond_type))),
+    bonds: bond_counts(wanted),
     lists: wanted.atoms.filter_map(atom => if atom.choice is :one_of(list) {
       bits_of(list)
     } else {
       none
     }),
   }
+}
+
+fn bond_counts(fragment: Fragment) -> List<(BondType, Int)> {
+  claim every (bond_type, count) in result { count == bonds_needed(fragment, bond_type) }
+  claim every bond in fragment.bonds() {
+    if type_needed(fragment, bond) is some(needed) {
+      any (bond_type, _) in result { bond_type == needed }
+    }
+  }
+
+  var types = Set<BondType>()
+  for bond in fragment.bonds() {
+    if type_needed(fragment, bond) is some(needed) { types.add(needed) }
+  }
+
+  types.keys().map(bond_type => (bond_type, bonds_needed(fragment, bond_type)))
 }
 
 pub fn Screen.admits(self, compound: Molecule) -> Bool {
@@ -91,11 +102,7 @@ fn bits_of(members: [Element]) -> BitSet {
   claim has_just(result, members)
 
   var bits = BitSet()
-  for done, element in members {
-    invariant has_just(bits, members[..done])
-
-    bits.add(element)
-  }
+  for element in members { bits.add(element) }
 
   bits
 }
