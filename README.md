@@ -36,7 +36,8 @@ client sends.
 
 A **graph** is its atoms' symbols, and then `/` and its bonds, if it has any. Atoms are numbered from
 0, and a bond is single `-`, double `=`, triple `#` or aromatic `:`. A **name** is the rest of the
-line, and may have spaces inside it. A **tag** is the client's own word for a search.
+line, and may have spaces inside it. A **tag** is the client's own word for a search. The graph of a
+`SEARCH` may also have [marks](#marks).
 
 | Request | What it does |
 |-|-|
@@ -64,7 +65,7 @@ So a tool that sends a `SEARCH` and then closes may get only some of the hits, o
 |-|-|
 | `unknown_command` | The line isn't a request, or isn't UTF-8. The connection is closed |
 | `missing_argument`, `bad_name`, `bad_tag`, `bad_credit` | The request is malformed |
-| `unknown_element`, `bad_bond`, `no_such_atom`, `self_bond`, `repeated_bond` | The graph is malformed |
+| `unknown_element`, `bad_list`, `bad_bond`, `no_such_atom`, `self_bond`, `repeated_bond` | The graph is malformed |
 | `too_large`, `crowded_atom`, `collection_full`, `too_many_searches` | It's over a limit below |
 | `name_taken`, `no_such_compound`, `tag_in_use` | The name or the tag can't be used that way |
 | `no_such_search` | There's no such search, perhaps because its `DONE` crossed with the request |
@@ -114,22 +115,71 @@ The rule has limits:
 Compounds that were saved before there was this rule follow it too. Once this server has written to
 their folder, the one that saved them won't start on it, so keep a copy if you may need to go back.
 
+## Marks
+A fragment can describe a class of compounds with these marks, in any mix:
+
+| Mark | Example | Meaning |
+|-|-|-|
+| A list | `N\|O\|S` | An atom of any of two or more elements |
+| `*` | `*` | Any atom but hydrogen |
+| `!` | `O!`, `N\|O!`, `*!` | The atom is closed: it has nothing more than what's drawn, and hydrogens |
+| `~` | `0~1` | A bond of any kind. There must be a bond |
+
+| To find | Search for |
+|-|-|
+| A free phenol | `C,C,C,C,C,C,O!/0:1,0:5,0-6,1:2,2:3,3:4,4:5` |
+| An aldehyde, other than formaldehyde | `C,C!,O/0-1,1=2` |
+| A free acid | `O,C,O!/0=1,1-2` |
+| An acid, an ester or an amide | `O,C,N\|O/0=1,1-2` |
+
+**Closed atoms.** Each bond of the compound's atom must either be matched by one of the fragment's
+bonds at the closed atom, or lead to a hydrogen. So `C,O!/0-1` finds a hydroxyl and not an ether,
+whether or not the compound's hydrogens are drawn. A bond to another matched atom is one too many,
+unless the fragment draws it. A hydrogen that the fragment draws is an ordinary atom, which the
+compound must have. A compound is a hit if any one place fits.
+
+**Rings.** To decide which of a fragment's rings are aromatic, and for nothing else, the server takes
+a list as its first element, `*` as C and `~` as `-`, and ignores `!`. A `~` still matches any bond
+along an aromatic ring. That sets a limit: **where a choice would decide whether a ring is aromatic,
+draw that ring's bonds as `~`.** `O|C,C,C,C,C/0-1,0-4,1=2,2-3,3=4` finds furan and not cyclopentadiene,
+and with `C|O` it's the other way around. `O|C,C,C,C,C/0~1,0~4,1~2,2~3,3~4` finds both.
+
+**The quick screen** discards a compound, which is then never listed as unchecked, if it has:
+- fewer atoms than the fragment;
+- too few atoms of an element, for the fragment's atoms that name that element alone, closed or not;
+- too few bonds of some kind between two elements, for the fragment's bonds that aren't `~` and join
+  two such atoms; or
+- no element at all of one of the lists.
+
+Marks are tested as each atom is tried, so their combinations cost nothing. But a looser fragment
+passes more compounds through the screen, and has more places to try in each.
+
+**Refusals.** A list that repeats an element, or has H, gets `ERR bad_list`, and any other malformed
+atom gets `ERR unknown_element`. A compound is one definite structure, so `ADD` refuses every mark,
+with `unknown_element` or, for `~`, `bad_bond`.
+
 ## What's proved
 These hold for every fragment, collection and work limit, and every order of requests. The rule for
-aromatic rings is defined in src/aromaticity.stet, a match by `is_match` in src/molecule.stet, a step
+aromatic rings is defined in src/aromaticity.stet, a match by `is_match` in src/fragment.stet, a step
 in src/backtracking.stet, and what a client may be sent in src/transcript.stet.
 
 **Aromatic rings**
 - Every bond of every compound and fragment counts as the rule says, whether the graph came in a
   request or from the disk. The results below are about bonds as they count.
+- A fragment's rings are decided with each list as its first element, `*` as C and `~` as `-`.
 - Two drawings that have the same aromatic rings, and differ only along them, count as the same graph.
   So each contains the other.
 - A compound's graph is handed over as it was drawn, both to be saved and to be written for `GET`.
 
 **Results**
 - Every hit names a compound of the collection, and maps the fragment onto distinct atoms of it, with
-  the right elements and bonds.
+  the right elements and bonds. It fits every mark.
+- A closed atom is never matched to an atom with a bond that the fragment doesn't draw, unless that
+  bond leads to a hydrogen.
+- For a fragment without marks, a match asks for just its elements and its bonds.
 - The quick screen never discards a true match, and nor does the comparison.
+- The screen discards a compound exactly if it has too few atoms, falls short in a count of an element
+  or a type of bond, or has no element of some list. That the counting is right is only tested.
 - When a search is done, it has listed every compound that contains the fragment, and every one that
   was abandoned. No compound appears twice.
 - A compound is unchecked exactly if it passes the screen, and backtracking has no answer for it
@@ -159,7 +209,7 @@ They assume that the library's store works as it says, and they don't rule out a
 end the connection.
 
 ## What's only tested
-- Reading requests and graphs, writing notices as lines, and which reason an `ERR` gives.
+- Reading requests, graphs and marks, writing notices as lines, and which reason an `ERR` gives.
 - That the `--work-limit` flag reaches each connection, that a search is given the collection as it
   is at that moment, and that `GET` shows it.
 - That two drawings of the same aromatic rings give the very same lines, down to each hit's atoms.
@@ -170,7 +220,10 @@ end the connection.
   graph's rings are recognized quickly. test/sharing.stet times those on the built server.
 - That a fragment's atoms are tried in a good order. Any order gives right hits, but a poor one
   would leave more compounds unchecked.
-- That the screen discards anything, and the order among the postponed hits and among the unchecked.
+- That the screen's counts discard all that they should, and the order among the postponed hits and
+  among the unchecked. Random fragments with marks are checked against a model (src/mark_model.tests).
+- That a fragment without marks gets the very lines that it got before there were marks
+  (src/unmarked.tests), and that many marks take little time.
 - That a confirmed `ADD` or `REMOVE` survives a crash or a power failure.
 - The timeouts, the limits on a line and a graph, and that closing a connection ends its searches.
   The script for that last one, test/closing.stet, needs Linux.

@@ -420,6 +420,7 @@ fn check_marks_in_rings() {
   expect_hits("C|O,C,C,C,C/0-1,0-4,1=2,2-3,3=4", ["cyclopentadiene"])
   expect_hits("O|C,C,C,C,C/0-1,0-4,1=2,2-3,3=4", ["furan"])
   expect_hits("O|C,C,C,C,C/0~1,0~4,1:2,2~3,3:4", ["fluorene", "furan"])
+  expect_hits("O|C,C,C,C,C/0~1,0~4,1~2,2~3,3~4", ["cyclopentadiene", "fluorene", "furan"])
   expect_hits("*,C,C,C,C/0~1,0~4,1~2,2~3,3~4", [
     "cyclopentadiene", "fluorene", "furan", "thiophene",
   ])
