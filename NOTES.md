@@ -1,7 +1,12 @@
 # Notes
 
 ## Open questions
-None.
+- **Is it right that `RESUME` follows the order of results, where that isn't the order of names?** The
+  ticket has it pick up with the next name. But postponed and unchecked compounds are listed after the
+  easy hits, whatever their names. Going by name alone would lose those that come before an easy
+  `name`, against rule 3, and repeat the easy hits that come after a stubborn one, against rule 4. So
+  `RESUME` sends what the search would have sent after `name`. With no stubborn compound, that's just
+  what the ticket says.
 
 ## Rules that must always hold
 1. Every hit maps my fragment onto distinct atoms of the compound, with the right elements and bonds,
@@ -25,6 +30,10 @@ None.
     a hydrogen.
 12. A fragment without marks gets exactly the lines that it got before there were marks, at any work
     limit.
+13. A resumed search never sends me the compound that I named.
+14. A search that I resume is still one search for rules 3 and 4, however often it breaks off, so long
+    as the collection and the work limit stay the same.
+15. A `SEARCH` gets exactly the lines that it got before there was `RESUME`, and is as fast.
 
 ## Other rules
 - The compound may have more bonds among the matched atoms than the fragment has, so a chain is found
@@ -46,6 +55,12 @@ None.
   ones come last. The work limit counts steps and not time, so the same search gives the same results.
 - A search sees the collection as it was when the search began. So a hit may name a compound that has
   since been removed or replaced, while `GET` shows the collection as it is now.
+- If a `RESUME` names a compound that the search wouldn't list, I get the easy hits whose names come
+  after it, and then all of the postponed hits and unchecked compounds.
+- If a `RESUME` names a stubborn compound, that search sends nothing until it has compared that one
+  again, since only then is it known whether I've had the easy hits. The `OK` comes at once.
+- A `RESUME` has to fit in a line of 32 KiB with its name, like any other request. If it ends with a
+  space after the graph, it gets `bad_name`, as an `ADD` does.
 - A search that's out of credit works until it has one more result, and then waits.
 - The searches on a connection get about equal shares of its time, however stubborn their compounds
   are. Its waiting requests get as much time as all of those together.
