@@ -88,17 +88,22 @@ pub fn Collection.first_after(self, name: Name?) -> (Name, Frozen<Structure>)? {
   rows.pop()
 }
 
+// Returns the compound whose name comes just before.
+pub fn Collection.last_before(self, name: Name) -> (Name, Frozen<Structure>)? {
+  claim if result is some((previous, compound)) {
+    previous < name and identical(@compounds.get(previous), some(compound))
+  }
+
+  claim every other: Name {
+    if @compounds.has(other) and other < name {
+      result is some((previous, _)) and other <= previous
+    }
+  }
+
+  var rows = @compounds.all().before(name).reversed().limit(1).to_list()
+  rows.pop()
+}
+
 pub spec fn comes_after(name: Name, earlier: Name?) -> Bool {
   if earlier is some(other) { name > other } else { true }
-}
-
-pub spec fn Collection.count_after(self, name: Name?) -> Int {
-  claim result >= 0
-
-  @compounds.contents().keys().count(other => comes_after(other, name))
-}
-
-pub proof fn Collection.fewer_after(self, name: Name?, next: Name) {
-  require @compounds.has(next), comes_after(next, name)
-  claim @count_after(next) < @count_after(name)
 }

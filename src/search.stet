@@ -1,9 +1,10 @@
 // One search of the collection, which advances in short turns. Every compound gets a first turn, in
 // order of name. Those that need more are set aside, and then take turns until each is decided or
 // reaches the work limit. The ones that reached it are listed last.
-import ./collection { Name, comes_after }
+import ./collection { Name }
 import ./comparison { Comparison }
 import ./query { Finding, Query, steps_per_turn }
+import ./sweep { Sweep }
 
 // About how many steps the rest of a turn's work is worth.
 const effort_per_turn = 20
@@ -18,7 +19,7 @@ data Candidate { name: Name, comparison: Comparison }
 pub type Search {
   pub readonly query: Query,
   pub readonly effort: Size = 0,  // What its turns have cost so far, in steps.
-  last_begun: Name? = none,
+  sweep: Sweep,
   has_begun_all: Bool = false,
   undecided: Deque<Candidate> = Deque(),  // The first of these gets the next turn.
   abandoned: Deque<Name> = Deque(),       // These are reported once no compound is undecided.
@@ -48,18 +49,16 @@ pub type Search {
   claim @abandoned.items().all_distinct(name => name)
   claim @undecided.items().all_distinct(candidate => candidate.name)
   claim every candidate in @undecided.items() {
-    not comes_after(candidate.name, @last_begun)
+    not @sweep.is_ahead(candidate.name)
       and not @reported.has(candidate.name)
       and not @abandoned.items().has(candidate.name)
   }
-  claim every name in @abandoned.items() {
-    not comes_after(name, @last_begun) and not @reported.has(name)
-  }
-  claim every name in @reported { not comes_after(name, @last_begun) }
+  claim every name in @abandoned.items() { not @sweep.is_ahead(name) and not @reported.has(name) }
+  claim every name in @reported { not @sweep.is_ahead(name) }
 
   // If it's none of them, it doesn't contain the fragment.
   claim every name: Name {
-    if @has_begun_all or not comes_after(name, @last_begun) {
+    if @has_begun_all or not @sweep.is_ahead(name) {
       @reported.has(name)
         or @query.is_ruled_out(name)
         or @abandoned.items().has(name)
@@ -70,7 +69,7 @@ pub type Search {
 pub fn Search.new(take query: Query) -> Search {
   claim identical(result.query, old query) and result.reported == []
 
-  Search { query }
+  Search { query, sweep: Sweep(none) }
 }
 
 pub fn Search.is_done(self) -> Bool {
@@ -87,7 +86,7 @@ pub fn Search.is_done(self) -> Bool {
 pub spec fn Search.turns_left(self) -> Int {
   claim result >= 0
 
-  to_begin = @query.collection.count_after(@last_begun) * (@query.work_limit + 1) + 1
+  to_begin = @sweep.count_ahead(@query.collection) * (@query.work_limit + 1) + 1
   (if @has_begun_all { 0 } else { to_begin })
     + @undecided.items().sum(candidate => @query.work_limit - candidate.comparison.steps + 1)
     + @abandoned.size
@@ -127,13 +126,11 @@ pub fn Search.take_turn(edit self) -> Finding? {
   var candidate = if @has_begun_all {
     @undecided.pop_front() else return @report_abandoned()
   } else {
-    (name, compound) = @query.collection.first_after(@last_begun) else {
+    (name, compound) = @sweep.next(@query.collection) else {
       @has_begun_all = true
       return none
     }
 
-    proof @query.collection.fewer_after(@last_begun, name)
-    @last_begun = name
     @effort += effort_per_atom * compound.counted.atoms.size
     if not @query.screen.admits(compound.counted) { return none }
     Candidate { name, comparison: Comparison(@query.plan, compound) }
