@@ -1,6 +1,6 @@
 // What a search was asked, and what a right answer to that is.
 import ./backtracking { answer_stays, needs_more_than }
-import ./collection { Collection, Name }
+import ./collection { Collection, Name, Refusal }
 import ./fragment { Fragment, is_match }
 import ./plan { Plan }
 import ./screen { Screen }
@@ -17,8 +17,10 @@ pub type Query {
   pub readonly work_limit: WorkLimit,
   pub readonly screen: Screen,
   pub readonly plan: Frozen<Plan>,
+  pub readonly resumes_after: Name?,  // The last result of a search that broke off.
 }
   claim identical(@screen.fragment, @plan.fragment)
+  claim if @resumes_after is some(name) { @collection.compounds.has(name) }
 
 pub type Verdict = hit(atoms: List<Int>) | unchecked
 pub data Finding { name: Name, verdict: Verdict }
@@ -27,12 +29,28 @@ pub fn Query.new(
   collection: Frozen<Collection>,
   take fragment: Fragment,
   work_limit: WorkLimit,
+  resumes_after: Name? = none,
 ) -> Query {
-  claim identical(result.collection, collection) and identical(result.fragment(), old fragment)
-  claim result.work_limit == work_limit
+  claim fails == (resumes_after is some(name) and not collection.compounds.has(name))
+  claim if succeeds {
+    identical(result.collection, collection)
+      and identical(result.fragment(), old fragment)
+      and result.work_limit == work_limit
+      and result.resumes_after == resumes_after
+  }
+
+  if resumes_after is some(name) and not collection.compounds.has(name) {
+    fail Refusal.no_such_compound
+  }
 
   wanted = Frozen.of(fragment)
-  Query { collection, work_limit, screen: Screen(wanted), plan: Frozen.of(Plan(wanted)) }
+  Query {
+    collection,
+    work_limit,
+    screen: Screen(wanted),
+    plan: Frozen.of(Plan(wanted)),
+    resumes_after,
+  }
 }
 
 pub spec fn Query.fragment(self) -> Fragment { @plan.fragment.value }

@@ -1,9 +1,12 @@
 // One search of the collection, which advances in short turns. Every compound gets a first turn, in
 // order of name. Those that need more are set aside, and then take turns until each is decided or
 // reaches the work limit. The ones that reached it are listed last.
+//
+// A resumed search lists the same things in the same order, from just after the named compound. The
+// compounds before that one get their turns too, since those that were set aside may still be owed.
 import ./collection { Name }
-import ./comparison { Comparison }
-import ./query { Finding, Query, steps_per_turn }
+import ./comparison { Comparison, Progress }
+import ./query { Finding, Query, WorkLimit, steps_per_turn }
 import ./sweep { Sweep }
 
 // About how many steps the rest of a turn's work is worth.
@@ -19,6 +22,8 @@ data Candidate { name: Name, comparison: Comparison }
 pub type Search {
   pub readonly query: Query,
   pub readonly effort: Size = 0,  // What its turns have cost so far, in steps.
+  named: Comparison? = none,      // A resumed search finishes this first, to learn `named_delay`.
+  named_delay: Size = 0,          // How many steps the named compound had had before its last turn.
   sweep: Sweep,
   has_begun_all: Bool = false,
   undecided: Deque<Candidate> = Deque(),  // The first of these gets the next turn.
@@ -69,7 +74,15 @@ pub type Search {
 pub fn Search.new(take query: Query) -> Search {
   claim identical(result.query, old query) and result.reported == []
 
-  Search { query, sweep: Sweep(none) }
+  name = query.resumes_after else return Search { query, sweep: Sweep(none) }
+  compound = query.collection.compounds.get(name) else panic("a query's name is in its collection")
+  named = if query.screen.admits(compound.counted) {
+    Comparison(query.plan, compound)
+  } else {
+    none
+  }
+
+  Search { query, named, sweep: Sweep(name) }
 }
 
 pub fn Search.is_done(self) -> Bool {
@@ -123,6 +136,11 @@ pub fn Search.take_turn(edit self) -> Finding? {
   claim old @effort < @effort <= old @effort + costliest_turn
 
   @effort += effort_per_turn
+  if @named is not none {
+    @compare_named()
+    return none
+  }
+
   var candidate = if @has_begun_all {
     @undecided.pop_front() else return @report_abandoned()
   } else {
@@ -138,14 +156,10 @@ pub fn Search.take_turn(edit self) -> Finding? {
 
   edit comparison = candidate.comparison
   steps_before = comparison.steps
-  progress = comparison.run_until(min(steps_before + steps_per_turn, @query.work_limit))
-  @effort += effort_per_atom * comparison.compound.counted.atoms.size
-    + comparison.steps
-    - steps_before
-
-  match progress {
+  match compare(edit comparison, @query.work_limit, edit @effort) {
     :found(atoms) => {
       proof @query.stays_decided(candidate.name, comparison.steps)
+      if @was_sent_before(candidate.name, steps_before) { return none }
       @effort += effort_per_finding
       @reported = proof_only(@reported + [candidate.name])
       return Finding { name: candidate.name, verdict: :hit(atoms) }
@@ -153,11 +167,55 @@ pub fn Search.take_turn(edit self) -> Finding? {
     :absent => {
       proof @query.stays_decided(candidate.name, comparison.steps)
     }
-    :undecided if comparison.steps >= @query.work_limit => @abandoned.push_back(candidate.name)
-    :undecided => @undecided.push_back(candidate)
+    :undecided => {
+      // Going back, each name is the lowest so far, and the queues have to stay in order of name.
+      is_lowest = @sweep.is_going_back and not @has_begun_all
+      if comparison.steps >= @query.work_limit {
+        enqueue(edit @abandoned, candidate.name, is_lowest)
+      } else {
+        enqueue(edit @undecided, candidate, is_lowest)
+      }
+    }
   }
 
   none
+}
+
+// Gives a comparison one turn.
+fn compare(edit comparison: Comparison, work_limit: WorkLimit, edit effort: Size) -> Progress {
+  steps_before = comparison.steps
+  progress = comparison.run_until(min(steps_before + steps_per_turn, work_limit))
+  effort += effort_per_atom * comparison.compound.counted.atoms.size
+    + comparison.steps
+    - steps_before
+  progress
+}
+
+fn enqueue<T>(edit queue: Deque<T>, take item: T, at_front: Bool) {
+  if at_front { queue.push_front(item) } else { queue.push_back(item) }
+}
+
+// Finds out where the named compound was listed, since its name alone doesn't say.
+fn Search.compare_named(edit self) {
+  edit comparison = @named else return
+  steps_before = comparison.steps
+  match compare(edit comparison, @query.work_limit, edit @effort) {
+    :found(_) => @named_delay = steps_before
+    :absent => {}  // It was never listed, so it only marks a place among the easy hits.
+    :undecided if comparison.steps < @query.work_limit => return
+    :undecided => {
+      // It was listed as unchecked, after every hit and everything with an earlier name.
+      @named_delay = @query.work_limit
+      @sweep.skip_going_back()
+    }
+  }
+
+  @named = none
+}
+
+// Whether the search that broke off had sent a hit that was found after this delay.
+fn Search.was_sent_before(self, name: Name, delay: Size) -> Bool {
+  @query.resumes_after is some(last) and (delay, name[..]) <= (@named_delay, last[..])
 }
 
 fn Search.report_abandoned(edit self) -> Finding? {

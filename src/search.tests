@@ -1,4 +1,5 @@
 import random
+import ./collection
 import ./fragment { Fragment }
 import ./mark_model
 import ./molecule { Molecule }
@@ -19,9 +20,14 @@ fn findings_of(take search: Search) -> List<Finding> {
 }
 
 // Returns the names in the order they're reported, with a "?" after each that's unchecked.
-fn report(compounds: [(Text, Text)], fragment: Str, work_limit: WorkLimit) -> Text {
-  search = Search(Query(collection_of(compounds), notation.parse_fragment(fragment), work_limit))
-  findings_of(search)
+fn report(
+  compounds: [(Text, Text)],
+  fragment: Str,
+  work_limit: WorkLimit,
+  after: Name? = none,
+) -> Text {
+  query = Query(collection_of(compounds), notation.parse_fragment(fragment), work_limit, after)
+  findings_of(Search(query))
     .map(finding => "{finding.name}{if finding.verdict is :unchecked { "?" } else { "" }}")
     .join(" ")
 }
@@ -173,4 +179,80 @@ test "a search with marks lists what the plain model says, whatever the work lim
       }
     }
   }
+}
+
+// ## Resuming
+
+fn mixed_compounds() -> List<(Text, Text)> {
+  [
+    ("a", carbon_grid(7)),
+    ("b", grid_with_diagonal()),
+    ("c", carbon_ring(13)),
+    ("d-slow-miss", carbon_grid(4)),
+    ("e-screened-out", "O"),
+    ("f-quick-miss", samples.chain("C", "-", 14)),
+    ("g", carbon_ring(13)),
+    ("h", grid_with_diagonal()),
+    ("i", carbon_grid(7)),
+  ]
+}
+
+fn report_after(name: Name?) -> Text { report(mixed_compounds(), carbon_ring(13), 200_000, name) }
+
+test report_after {
+  none             => "c g b h a? i?"
+  "c"              => "g b h a? i?"
+  "g"              => "b h a? i?"
+  "b"              => "h a? i?"
+  "h"              => "a? i?"
+  "a"              => "i?"
+  "i"              => ""
+  "d-slow-miss"    => "g b h a? i?"
+  "e-screened-out" => "g b h a? i?"
+  "f-quick-miss"   => "g b h a? i?"
+}
+
+expect steps_needed(carbon_ring(13), carbon_grid(4)) > 5_000
+expect report_after("nobody") fails collection.Refusal.no_such_compound
+
+// These take from one turn to several, and the first grid has no match.
+fn random_compound(edit rng: random.Rng) -> Text {
+  corner = 5 * rng.below(4) + rng.below(4)
+  match rng.below(8) {
+    0 => carbon_grid(4)
+    1 => "O"
+    2 | 3 => carbon_ring(13)
+    else => "{carbon_grid(5)},{corner}-{corner + 6}"
+  }
+}
+
+test "wherever a search breaks off, resuming it gives just the rest" (seed: u32) {
+  set_time_limit(120s)
+  var rng = random.new(seed)
+  work_limit = if rng.below(2) == 0 { 1 + rng.below(20_000) } else { 5_000 * (1 + rng.below(4)) }
+  compounds = collection_of(List.filled_by(7, i => ("{i}", random_compound(edit rng))))
+  fragment = notation.parse_fragment(carbon_ring(13))
+
+  whole = findings_of(Search(Query(compounds, fragment, work_limit)))
+  easy_hits = findings_of(Search(Query(compounds, fragment, min(work_limit, 5_000))))
+    .filter(finding => finding.verdict is :hit(_))
+
+  for i in 0..7 {
+    name = "{i}"
+    rest = findings_of(Search(Query(compounds, fragment, work_limit, name)))
+    if whole.find_where(finding => finding.name == name) is some(at) {
+      expect rest == whole[at + 1..]
+    } else {
+      expect rest == whole.filter(finding => finding.name > name or not easy_hits.has(finding))
+    }
+  }
+}
+
+test "the next easy hit doesn't wait for the compounds before the named one" {
+  earlier = List.filled_by(50, i => ("grid {i}", carbon_grid(7)))
+  compounds = collection_of(earlier + [("ring 1", carbon_ring(13)), ("ring 2", carbon_ring(13))])
+  fragment = notation.parse_fragment(carbon_ring(13))
+  var search = Search(Query(compounds, fragment, 1_000_000_000_000, "ring 1"))
+  expect search.take_turn() is none
+  expect search.take_turn() is some(Finding { name: "ring 2", .. })
 }
