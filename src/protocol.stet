@@ -15,6 +15,7 @@ pub type Request =
   | remove(name: Name)
   | get(name: Name)
   | search(tag: Tag, credit: Credit, fragment: Fragment)
+  | resume(tag: Tag, credit: Credit, fragment: Fragment, name: Name)
   | more(tag: Tag, credit: Credit)
   | cancel(tag: Tag)
 
@@ -38,6 +39,17 @@ pub fn parse(line: [u8]) -> Request {
       (tag, after_tag) = first_word(arguments)
       (credit, graph) = first_word(after_tag)
       :search(parse_tag(tag), parse_credit(credit), notation.parse_fragment(graph))
+    }
+    "RESUME" => {
+      (tag, after_tag) = first_word(arguments)
+      (credit, after_credit) = first_word(after_tag)
+      (graph, name) = first_word(after_credit)
+      :resume(
+        parse_tag(tag),
+        parse_credit(credit),
+        notation.parse_fragment(graph),
+        parse_name(name),
+      )
     }
     "MORE" => {
       (tag, credit) = first_word(arguments)

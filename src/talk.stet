@@ -199,6 +199,8 @@ fn run(request: protocol.Request, edit session: Session, work_limit: WorkLimit) 
     :remove(name) => database.change(rules.no_caller(), (state, _) => state.remove(name))
     :search(tag, credit, fragment) =>
       session.open(tag, Query(database.state(), fragment, work_limit), credit)
+    :resume(tag, credit, fragment, name) =>
+      session.open(tag, Query(database.state(), fragment, work_limit, resumes_after: name), credit)
     :more(tag, credit) => session.grant(tag, credit)
     :cancel(tag) => session.cancel(tag)
   }
@@ -215,10 +217,12 @@ spec fn has_followed(
 ) -> Bool {
   match request {
     :add(_, _) | :remove(_) | :get(_) => identical(after, before)
-    :search(tag, credit, fragment) => after.events.last() is some(:opened(_, query, _))
+    :search(tag, credit, fragment) | :resume(tag, credit, fragment, _) => after.events.last()
+        is some(:opened(_, query, _))
       and after.is_after(before, [:opened(tag, query, credit)])
       and identical(query.fragment(), fragment)
       and query.work_limit == work_limit
+      and query.resumes_after == if request is :resume(_, _, _, name) { some(name) } else { none }
     :more(tag, credit) => after.is_after(before, [:granted(tag, credit)])
     :cancel(tag) => after.is_after(before, [:canceled(tag)])
   }
