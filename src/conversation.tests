@@ -20,6 +20,7 @@ pub table Graph | atoms: Str {
 
 pub type Request =
   | search(Tag, Credit, Atom)
+  | resume(Tag, Credit, Atom, Name)
   | more(Tag, Credit)
   | cancel(Tag)
   | add(Name, Graph)
@@ -33,6 +34,7 @@ table symbol(atom: Atom) -> Str {
 pub fn Request.line(self) -> Text {
   match self {
     :search(tag, credit, atom) => "SEARCH {tag.name} {credit} {symbol(atom)}\n"
+    :resume(tag, credit, atom, name) => "RESUME {tag.name} {credit} {symbol(atom)} {name.name}\n"
     :more(tag, credit) => "MORE {tag.name} {credit}\n"
     :cancel(tag) => "CANCEL {tag.name}\n"
     :add(name, graph) => "ADD {graph.atoms} {name.name}\n"
@@ -82,10 +84,15 @@ fn Client.check_search_line(edit self, line: Str) {
 
 fn Client.reply_to(edit self, request: Request, edit compounds: Compounds) -> Text {
   match request {
-    :search(tag, _, _) if @searches.has(tag) => return "ERR tag_in_use"
+    :resume(_, _, _, name) if not compounds.has(name) => return "ERR no_such_compound"
+    :search(tag, _, _) | :resume(tag, _, _, _) if @searches.has(tag) => return "ERR tag_in_use"
     :search(tag, credit, atom) => @searches[tag] = OpenSearch {
       credit,
       owed: lines_of_search(tag, atom, compounds),
+    }
+    :resume(tag, credit, atom, name) => @searches[tag] = OpenSearch {
+      credit,
+      owed: lines_of_search(tag, atom, compounds, after: name),
     }
     :more(tag, _) | :cancel(tag) if not @searches.has(tag) => return "ERR no_such_search"
     :more(tag, credit) => @searches[tag].credit += credit
@@ -99,18 +106,21 @@ fn Client.reply_to(edit self, request: Request, edit compounds: Compounds) -> Te
   "OK"
 }
 
-fn lines_of_search(tag: Tag, atom: Atom, compounds: Compounds) -> List<Text> {
-  var hits = List<Text>(), unchecked = List<Text>()
+fn lines_of_search(tag: Tag, atom: Atom, compounds: Compounds, after: Name? = none) -> List<Text> {
+  // A compound that has no line stands among the hits, as a place to resume from.
+  var early = List<(Name, Text?)>(), late = List<(Name, Text?)>()
   for name in Name.all {
     graph = compounds.get(name) else continue
-    position = graph.atoms.split(',').list().find(symbol(atom)) else continue
-    if position < work_limit {
-      hits.push("HIT {tag.name} {position} {name.name}")
-    } else {
-      unchecked.push("UNCHECKED {tag.name} {name.name}")
+    match graph.atoms.split(',').list().find(symbol(atom)) {
+      none => early.push((name, none))
+      some(at) if at < work_limit => early.push((name, "HIT {tag.name} {at} {name.name}"))
+      some(_) => late.push((name, "UNCHECKED {tag.name} {name.name}"))
     }
   }
 
-  done = "DONE {tag.name} {hits.size} {unchecked.size}"
-  hits + unchecked + [done]
+  places = early + late
+  start = if places.find_where(((name, _)) => name == after) is some(at) { at + 1 } else { 0 }
+  lines = places[start..].filter_map(((_, line)) => copy line)
+  hits = lines.count(line => line.starts_with("HIT"))
+  lines + ["DONE {tag.name} {hits} {lines.size - hits}"]
 }
