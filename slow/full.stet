@@ -25,6 +25,9 @@ fn main() {
     ask(edit client, "ADD N ammonia", "ERR collection_full")
     ask(edit client, "SEARCH s 9 O", "OK")
     for line in ["HIT s 0 water", "DONE s 1 0"] { expect_line(edit client, line) }
+
+    ask(edit client, "RESUME s 9 C 99 998", "OK")
+    for line in ["HIT s 0 99 999", "DONE s 1 0"] { expect_line(edit client, line) }
   })
 
   driver.stop_server(restarted)

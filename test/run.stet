@@ -13,6 +13,7 @@ fn main() {
   server = driver.start_server(port)
   check_many_marks(port)
   check_many_compounds(port)
+  check_resuming(port)
   check_largest_graph(port)
 
   socket = net.connect("127.0.0.1", port)
@@ -44,6 +45,25 @@ fn check_many_compounds(port: net.Port) {
   }))
 }
 
+// Each screenful is read on a new connection, which closes with the search still open.
+fn check_resuming(port: net.Port) {
+  total = loaders * compounds_per_loader
+  var last = "ring 0 0"
+  for first in 1..total by 1_000 {
+    with_client(port, client => {
+      count = min(1_000, total - first)
+      ask(edit client, "RESUME s {count} N,N,N/0-1,1-2 {last}", "OK")
+      for _ in 0..count {
+        name = read_hit(edit client).name
+        if name <= last { panic("{name} was sent again") }
+        last = name
+      }
+
+      if first + count == total { expect_line(edit client, "DONE s {count} 0") }
+    })
+  }
+}
+
 // The most atoms and bonds, with the longest symbols and the longest name. With its marks, it
 // nearly fills a line.
 fn check_largest_graph(port: net.Port) {
@@ -58,6 +78,8 @@ fn check_largest_graph(port: net.Port) {
       hit = read_hit(edit client)
       if hit.name != name or Set.of(hit.atoms).size != 1_000 { panic("the largest hit is wrong") }
       expect_line(edit client, "DONE s 1 0")
+      ask(edit client, "RESUME s 1 {fragment} {name}", "OK")
+      expect_line(edit client, "DONE s 0 0")
     }
   })
 }
@@ -83,6 +105,9 @@ fn leave_endless_search_running(edit client: listener.Connection, port: net.Port
     ask(edit client, "SEARCH {tag} 5 {ring("C", 101)}", "OK")
     if read_hit(edit client).name != "large ring" { panic("the easy match didn't come first") }
   }
+
+  // This one never gets past the grid that it names.
+  ask(edit client, "RESUME r 5 {ring("C", 101)} a grid", "OK")
 
   with_client(port, other => ask(edit other, "ADD O water", "OK"))
   ask(edit client, "GET water", "OK O")
