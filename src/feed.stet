@@ -24,6 +24,7 @@ pub type Feed {
     @search.reported == @sent + [finding.name]
       and not @sent.has(finding.name)
       and @search.query.may_follow(@sent, finding.name)
+      and @search.query.is_next(@sent, finding.name)
       and @search.query.is_right(finding)
   } else {
     @search.reported == @sent
@@ -51,9 +52,9 @@ pub fn Feed.is_waiting_for_credit(self) -> Bool {
 }
 
 pub fn Feed.is_done(self) -> Bool {
-  // The client is told that it's done only once it has been sent every compound that has a match.
+  // The client is told that it's done only once it has been sent every compound that it's owed.
   claim if result {
-    every name: Name { @sent.has(name) or @search.query.is_ruled_out(name) }
+    every name: Name { @sent.has(name) or not @search.query.is_owed(name) }
   }
 
   @held is none and @search.is_done()
@@ -71,6 +72,7 @@ pub fn Feed.take_turn(edit self) -> Finding? {
   claim if result is some(finding) {
     @search.query.is_right(finding)
       and @search.query.may_follow(old @sent, finding.name)
+      and @search.query.is_next(old @sent, finding.name)
       and @sent == old @sent + [finding.name]
   } else {
     @sent == old @sent

@@ -103,3 +103,81 @@ pub spec fn Query.may_follow(self, earlier: [Name], name: Name) -> Bool {
       and (if @outlasts(other, @work_limit) { @outlasts(name, @work_limit) })
   }
 }
+
+// ## The order of results, and where a search resumes in it
+
+// How many steps a compound has had before its last turn. That's 0 if it's easy, and the work limit
+// if it's unchecked.
+pub spec fn Query.delay(self, name: Name) -> Int { @delay_from(name, 0) }
+
+pub spec fn Query.delay_from(self, name: Name, steps: Int) -> Int {
+  claim steps <= result <= max(steps, @work_limit)
+  decreases max(@work_limit - steps, 0)
+
+  next = min(steps + steps_per_turn, @work_limit)
+  if steps < @work_limit and @outlasts(name, next) { @delay_from(name, next) } else { steps }
+}
+
+pub spec fn Query.comes_before(self, one: Name, other: Name) -> Bool {
+  @delay(one) < @delay(other) or (@delay(one) == @delay(other) and one < other)
+}
+
+// A name that the search doesn't list marks a place among the easy hits.
+pub spec fn Query.resuming_delay(self) -> Int {
+  if @resumes_after is some(last) and not @is_ruled_out(last) { @delay(last) } else { 0 }
+}
+
+// Whether the compound's place is at or before the one where the search broke off.
+pub spec fn Query.is_past(self, name: Name) -> Bool {
+  @resumes_after is some(last)
+    and (@delay(name) < @resuming_delay() or (@delay(name) == @resuming_delay() and name <= last))
+}
+
+pub spec fn Query.is_owed(self, name: Name) -> Bool {
+  not @is_ruled_out(name) and not @is_past(name)
+}
+
+// Whether the compound is owed, and `earlier` has just those that are owed before it.
+pub spec fn Query.is_next(self, earlier: [Name], name: Name) -> Bool {
+  @is_owed(name) and every other: Name {
+    earlier.has(other) == (@is_owed(other) and @comes_before(other, name))
+  }
+}
+
+// Resumed after an easy compound, or one that it doesn't list, a search is owed the easy hits with
+// later names, and every stubborn compound that it would ever list.
+pub proof fn Query.picks_up_with_next_name(self, last: Name, name: Name) {
+  require @resumes_after == last, @is_easy(last) or @is_ruled_out(last), not @is_ruled_out(name)
+  claim @is_owed(name) == (name > last or not @is_easy(name))
+}
+
+// A resumed search is owed just what the one that broke off hadn't yet sent, in the same order.
+// That one may itself have been resumed.
+pub proof fn loses_and_repeats_nothing(broken: Query, earlier: [Name], last: Name, resumed: Query) {
+  require broken.is_next(earlier, last), resumed.resumes_after == last, are_alike(broken, resumed)
+  claim every name: Name {
+    resumed.is_owed(name) == (broken.is_owed(name) and not (earlier + [last]).has(name))
+  }
+
+  claim every name: Name { resumed.delay(name) == broken.delay(name) }
+
+  prove every name: Name { resumed.delay(name) == broken.delay(name) } by {
+    have_same_delay(broken, resumed, name, 0)
+  }
+}
+
+spec fn are_alike(one: Query, other: Query) -> Bool {
+  identical(one.plan, other.plan) and one.work_limit == other.work_limit and every name: Name {
+    identical(one.collection.compounds.get(name), other.collection.compounds.get(name))
+  }
+}
+
+proof fn have_same_delay(one: Query, other: Query, name: Name, steps: Int) {
+  require are_alike(one, other)
+  claim one.delay_from(name, steps) == other.delay_from(name, steps)
+  decreases max(one.work_limit - steps, 0)
+
+  if steps < one.work_limit {
+    have_same_delay(one, other, name, min(steps + steps_per_turn, one.work_limit))
+  }
+}

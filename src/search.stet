@@ -22,7 +22,7 @@ data Candidate { name: Name, comparison: Comparison }
 pub type Search {
   pub readonly query: Query,
   pub readonly effort: Size = 0,  // What its turns have cost so far, in steps.
-  named: Comparison? = none,      // A resumed search finishes this first, to learn `named_delay`.
+  named: Candidate? = none,       // A resumed search finishes this first, to learn `named_delay`.
   named_delay: Size = 0,          // How many steps the named compound had had before its last turn.
   sweep: Sweep,
   has_begun_all: Bool = false,
@@ -30,15 +30,7 @@ pub type Search {
   abandoned: Deque<Name> = Deque(),       // These are reported once no compound is undecided.
   pub readonly reported: ProofOnly<List<Name>> = proof_only([]),
 }
-  claim every candidate in @undecided.items() {
-    identical(candidate.comparison.plan, @query.plan)
-      and candidate.comparison.steps < @query.work_limit
-      and @query.outlasts(candidate.name, candidate.comparison.steps)
-      and identical(
-        @query.collection.compounds.get(candidate.name),
-        some(candidate.comparison.compound),
-      )
-  }
+  claim every candidate in @undecided.items() { is_under_way(@query, candidate) }
 
   claim every name in @abandoned.items() { @query.outlasts(name, @query.work_limit) }
 
@@ -61,34 +53,110 @@ pub type Search {
   claim every name in @abandoned.items() { not @sweep.is_ahead(name) and not @reported.has(name) }
   claim every name in @reported { not @sweep.is_ahead(name) }
 
-  // If it's none of them, it doesn't contain the fragment.
+  // If it's none of them, it doesn't contain the fragment, or the search resumed past it.
   claim every name: Name {
     if @has_begun_all or not @sweep.is_ahead(name) {
       @reported.has(name)
-        or @query.is_ruled_out(name)
+        or not @query.is_owed(name)
         or @abandoned.items().has(name)
         or any candidate in @undecided.items() { candidate.name == name }
     }
   }
+
+  // Nothing else begins until it's known where the search resumes.
+  claim if @named is some(named) {
+    @query.resumes_after == named.name
+      and is_under_way(@query, named)
+      and @named_delay == 0
+      and @sweep.highest == named.name
+      and @sweep.lowest == named.name
+      and not @sweep.is_going_back
+      and not @has_begun_all
+      and @undecided.is_empty()
+      and @abandoned.is_empty()
+      and @reported == []
+  } else {
+    @named_delay == @query.resuming_delay()
+  }
+
+  // It goes back only before the named compound, and every compound that it abandons is owed.
+  claim if @sweep.lowest is some(lowest) {
+    @query.resumes_after is some(last) and lowest <= last and @named_delay < @query.work_limit
+  }
+
+  claim if @query.resumes_after is some(last) {
+    @sweep.highest is some(highest) and highest >= last
+  }
+
+  claim if @query.resumes_after is some(last) and @named_delay == @query.work_limit {
+    every candidate in @undecided.items() { candidate.name > last }
+  }
+
+  claim every name in @abandoned.items() {
+    @query.is_owed(name) and @query.delay(name) == @query.work_limit
+  }
+
+  // The undecided wait in order of their steps and then their names, at most one round apart.
+  claim every candidate in @undecided.items() {
+    candidate.comparison.steps >= steps_per_turn
+      and (@has_begun_all or candidate.comparison.steps == steps_per_turn)
+  }
+
+  claim every j, later in @undecided.items() {
+    every i in 0..j { takes_turn_before(@undecided.items()[i], later) }
+  }
+
+  // The abandoned are in order of name, since they all reach the limit in the same round.
+  claim every j, later in @abandoned.items() {
+    every i in 0..j { @abandoned.items()[i] < later }
+  }
+
+  claim every name in @abandoned.items() {
+    (@has_begun_all or @query.work_limit <= steps_per_turn)
+      and every candidate in @undecided.items() {
+        name < candidate.name and candidate.comparison.steps + steps_per_turn >= @query.work_limit
+      }
+  }
+
+  // So the results come in order, with none skipped.
+  claim every name in @reported {
+    @query.is_owed(name) and every other: Name {
+      if @query.is_owed(other) and @query.comes_before(other, name) { @reported.has(other) }
+    }
+  }
+
+// Whether the candidate holds its own compound's comparison, between two of its turns.
+spec fn is_under_way(query: Query, candidate: Candidate) -> Bool {
+  Candidate { name, comparison } = candidate
+  identical(comparison.plan, query.plan)
+    and identical(query.collection.compounds.get(name), some(comparison.compound))
+    and query.outlasts(name, comparison.steps)
+    and comparison.steps < query.work_limit
+    and comparison.steps % steps_per_turn == 0
+    and query.delay(name) == query.delay_from(name, comparison.steps)
+}
+
+spec fn takes_turn_before(one: Candidate, other: Candidate) -> Bool {
+  lead = other.comparison.steps - one.comparison.steps
+  (lead == 0 and one.name < other.name) or (lead == steps_per_turn and other.name < one.name)
+}
 
 pub fn Search.new(take query: Query) -> Search {
   claim identical(result.query, old query) and result.reported == []
 
   name = query.resumes_after else return Search { query, sweep: Sweep(none) }
   compound = query.collection.compounds.get(name) else panic("a query's name is in its collection")
-  named = if query.screen.admits(compound.counted) {
-    Comparison(query.plan, compound)
-  } else {
-    none
-  }
+  if not query.screen.admits(compound.counted) { return Search { query, sweep: Sweep(name) } }
 
+  named = Candidate { name, comparison: Comparison(query.plan, compound) }
   Search { query, named, sweep: Sweep(name) }
 }
 
 pub fn Search.is_done(self) -> Bool {
-  // No compound that contains the fragment, or that was abandoned, is left out.
+  // No compound that contains the fragment, or that was abandoned, is left out, unless the search
+  // resumed past it.
   claim if result {
-    every name: Name { @reported.has(name) or @query.is_ruled_out(name) }
+    every name: Name { @reported.has(name) or not @query.is_owed(name) }
   }
 
   @has_begun_all and @undecided.is_empty() and @abandoned.is_empty()
@@ -103,6 +171,7 @@ pub spec fn Search.turns_left(self) -> Int {
   (if @has_begun_all { 0 } else { to_begin })
     + @undecided.items().sum(candidate => @query.work_limit - candidate.comparison.steps + 1)
     + @abandoned.size
+    + if @named is some(named) { @query.work_limit - named.comparison.steps } else { 0 }
 }
 
 // Works on one compound, and returns what there is to report of it, if anything.
@@ -112,6 +181,7 @@ pub fn Search.take_turn(edit self) -> Finding? {
     @query.is_right(finding)
       and not (old @reported).has(finding.name)
       and @query.may_follow(old @reported, finding.name)
+      and @query.is_next(old @reported, finding.name)
       and @reported == old @reported + [finding.name]
   } else {
     @reported == old @reported
@@ -125,11 +195,14 @@ pub fn Search.take_turn(edit self) -> Finding? {
     @turns_left() < (old self).turns_left()
   }
 
-  // A turn is short, and no compound gets a second until all have had their first.
+  // A turn is short, and no compound gets a second until all have had their first, apart from the
+  // one that a resumed search names.
   claim Comparison.run_until.calls.size <= 1
   claim before Comparison.run_until(begun, step_limit) {
     step_limit <= min(begun.steps + steps_per_turn, old @query.work_limit)
-      and (begun.steps == 0 or old @has_begun_all)
+      and (begun.steps == 0
+        or old @has_begun_all
+        or ((old @named) is some(named) and identical(begun, named.comparison)))
   }
 
   // Every turn counts for something, and none for much more than its steps.
@@ -154,12 +227,46 @@ pub fn Search.take_turn(edit self) -> Finding? {
     Candidate { name, comparison: Comparison(@query.plan, compound) }
   }
 
+  // The queues stay in order of name, so a compound that's met on the way back goes in front.
+  is_lowest = @sweep.is_going_back and not @has_begun_all
   edit comparison = candidate.comparison
   steps_before = comparison.steps
+  prove is_under_way(@query, candidate)
+  prove if @query.resumes_after is some(last) {
+    @named_delay < @query.work_limit
+      or (@named_delay == @query.work_limit and candidate.name > last)
+  }
+
   match compare(edit comparison, @query.work_limit, edit @effort) {
     :found(atoms) => {
       proof @query.stays_decided(candidate.name, comparison.steps)
-      if @was_sent_before(candidate.name, steps_before) { return none }
+      prove @query.delay(candidate.name) == steps_before
+
+      // The search that broke off had sent the hits up to the named one.
+      if @query.resumes_after is some(last)
+          and (steps_before, candidate.name[..]) <= (@named_delay, last[..]) {
+        return none
+      }
+
+      prove @query.is_owed(candidate.name) and not is_lowest
+      prove every waiting in @undecided.items() {
+        @query.comes_before(candidate.name, waiting.name)
+      }
+
+      prove every name in @abandoned.items() { @query.comes_before(candidate.name, name) }
+      prove every name: Name {
+        if not @has_begun_all and @sweep.is_ahead(name) and @query.is_owed(name) {
+          @query.comes_before(candidate.name, name)
+        }
+      }
+
+      prove every name: Name {
+        if @query.is_owed(name) and @query.comes_before(name, candidate.name) {
+          @reported.has(name)
+        }
+      }
+
+      prove @query.is_next(@reported, candidate.name)
       @effort += effort_per_finding
       @reported = proof_only(@reported + [candidate.name])
       return Finding { name: candidate.name, verdict: :hit(atoms) }
@@ -167,14 +274,19 @@ pub fn Search.take_turn(edit self) -> Finding? {
     :absent => {
       proof @query.stays_decided(candidate.name, comparison.steps)
     }
-    :undecided => {
-      // Going back, each name is the lowest so far, and the queues have to stay in order of name.
-      is_lowest = @sweep.is_going_back and not @has_begun_all
-      if comparison.steps >= @query.work_limit {
-        enqueue(edit @abandoned, candidate.name, is_lowest)
+    :undecided if comparison.steps >= @query.work_limit => {
+      prove @query.delay(candidate.name) == @query.work_limit
+      prove @query.is_owed(candidate.name)
+      if is_lowest {
+        @abandoned.push_front(candidate.name)
       } else {
-        enqueue(edit @undecided, candidate, is_lowest)
+        @abandoned.push_back(candidate.name)
       }
+    }
+    :undecided => if is_lowest {
+      @undecided.push_front(candidate)
+    } else {
+      @undecided.push_back(candidate)
     }
   }
 
@@ -183,6 +295,8 @@ pub fn Search.take_turn(edit self) -> Finding? {
 
 // Gives a comparison one turn.
 fn compare(edit comparison: Comparison, work_limit: WorkLimit, edit effort: Size) -> Progress {
+  proved require comparison.is_undecided()
+
   steps_before = comparison.steps
   progress = comparison.run_until(min(steps_before + steps_per_turn, work_limit))
   effort += effort_per_atom * comparison.compound.counted.atoms.size
@@ -191,18 +305,25 @@ fn compare(edit comparison: Comparison, work_limit: WorkLimit, edit effort: Size
   progress
 }
 
-fn enqueue<T>(edit queue: Deque<T>, take item: T, at_front: Bool) {
-  if at_front { queue.push_front(item) } else { queue.push_back(item) }
-}
-
 // Finds out where the named compound was listed, since its name alone doesn't say.
 fn Search.compare_named(edit self) {
-  edit comparison = @named else return
-  steps_before = comparison.steps
-  match compare(edit comparison, @query.work_limit, edit @effort) {
-    :found(_) => @named_delay = steps_before
-    :absent => {}  // It was never listed, so it only marks a place among the easy hits.
-    :undecided if comparison.steps < @query.work_limit => return
+  proved require @named is not none
+  claim identical(@query, old @query) and @reported == old @reported
+  claim @turns_left() < (old self).turns_left()
+  claim old @effort <= @effort <= old @effort + costliest_turn - effort_per_turn
+
+  edit named = @named else panic("there's a compound to compare")
+  steps_before = named.comparison.steps
+  match compare(edit named.comparison, @query.work_limit, edit @effort) {
+    :found(_) => {
+      proof @query.stays_decided(named.name, named.comparison.steps)
+      @named_delay = steps_before
+    }
+    :absent => {
+      // It was never listed, so it only marks a place among the easy hits.
+      proof @query.stays_decided(named.name, named.comparison.steps)
+    }
+    :undecided if named.comparison.steps < @query.work_limit => return
     :undecided => {
       // It was listed as unchecked, after every hit and everything with an earlier name.
       @named_delay = @query.work_limit
@@ -211,11 +332,6 @@ fn Search.compare_named(edit self) {
   }
 
   @named = none
-}
-
-// Whether the search that broke off had sent a hit that was found after this delay.
-fn Search.was_sent_before(self, name: Name, delay: Size) -> Bool {
-  @query.resumes_after is some(last) and (delay, name[..]) <= (@named_delay, last[..])
 }
 
 fn Search.report_abandoned(edit self) -> Finding? {

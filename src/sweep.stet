@@ -5,12 +5,18 @@ import ./structure { Structure }
 
 pub type Sweep {
   pub readonly is_going_back: Bool = false,
-  highest: Name?,  // It goes on to the names after this, or to all of them if this is none.
-  lowest: Name?,   // It goes back to the names before this, unless this is none.
+  // It goes on to the names after this, or to all of them if this is none.
+  pub readonly highest: Name?,
+  pub readonly lowest: Name?,  // It goes back to the names before this, unless this is none.
 }
+  claim if @lowest is some(low) { @highest is some(high) and low <= high }
 
 // The sweep leaves out `start`. With none, it takes every name in order.
-pub fn Sweep.new(start: Name?) -> Sweep { Sweep { highest: start, lowest: start } }
+pub fn Sweep.new(start: Name?) -> Sweep {
+  claim not result.is_going_back and every name: Name { result.is_ahead(name) == (name != start) }
+
+  Sweep { highest: start, lowest: start }
+}
 
 pub spec fn Sweep.is_ahead(self, name: Name) -> Bool {
   (not @is_going_back and comes_after(name, @highest)) or (@lowest is some(other) and name < other)
@@ -23,6 +29,24 @@ pub spec fn Sweep.count_ahead(self, compounds: Collection) -> Int {
 }
 
 pub fn Sweep.next(edit self, compounds: Collection) -> (Name, Frozen<Structure>)? {
+  // It gives each compound that's ahead, once.
+  claim every other: Name {
+    if @is_ahead(other) { (old self).is_ahead(other) }
+  }
+
+  claim if result is some((name, compound)) {
+    identical(compounds.compounds.get(name), some(compound))
+      and (old self).is_ahead(name)
+      and not @is_ahead(name)
+      and @count_ahead(compounds) < (old self).count_ahead(compounds)
+  }
+
+  claim every other: Name {
+    if compounds.compounds.has(other) and (old self).is_ahead(other) {
+      result is some((name, _)) and (other == name or @is_ahead(other))
+    }
+  }
+
   if not @is_going_back and compounds.first_after(@highest) is some((name, compound)) {
     @highest = name
     return (name, compound)

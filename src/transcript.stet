@@ -26,7 +26,7 @@ pub spec fn is_lawful(events: [Event]) -> Bool {
 }
 
 pub spec fn is_allowed(event: Event, open: Account?) -> Bool {
-  // Nothing is sent under a tag before its SEARCH, or after its CANCEL or its DONE.
+  // Nothing is sent under a tag before its SEARCH or RESUME, or after its CANCEL or its DONE.
   account = open else return event is :opened(_, _, _)
   match event {
     :opened(_, _, _) => false
@@ -35,9 +35,11 @@ pub spec fn is_allowed(event: Event, open: Account?) -> Bool {
       and account.query.is_right(finding)
       and not account.listed.has(finding.name)
       and account.query.may_follow(account.listed, finding.name)
+      and account.query.is_next(account.listed, finding.name)
+      and account.query.resumes_after != finding.name
     :sent(:done(_, hits, unchecked)) => hits == account.hits
       and hits + unchecked == account.listed.size
-      and every name: Name { account.listed.has(name) or account.query.is_ruled_out(name) }
+      and every name: Name { account.listed.has(name) or not account.query.is_owed(name) }
   }
 }
 
