@@ -37,7 +37,7 @@ client sends.
 A **graph** is its atoms' symbols, and then `/` and its bonds, if it has any. Atoms are numbered from
 0, and a bond is single `-`, double `=`, triple `#` or aromatic `:`. A **name** is the rest of the
 line, and may have spaces inside it. A **tag** is the client's own word for a search. The graph of a
-`SEARCH` may also have [marks](#marks).
+`SEARCH` or a `RESUME` may also have [marks](#marks).
 
 | Request | What it does |
 |-|-|
@@ -45,6 +45,7 @@ line, and may have spaces inside it. A **tag** is the client's own word for a se
 | `REMOVE name` | Removes one, likewise |
 | `GET name` | Replies `OK graph`, with the atoms numbered and the bonds drawn as they were added |
 | `SEARCH tag credit graph` | Starts a search, which may send `credit` results |
+| `RESUME tag credit graph name` | [Carries on a search](#resuming-a-search) whose last result was `name` |
 | `MORE tag credit` | Lets it send that many more |
 | `CANCEL tag` | Ends it. Nothing of it follows the `OK` |
 
@@ -84,6 +85,38 @@ million takes 10 to 20 seconds.
 **Memory.** A search holds some 700 bytes for each compound that it has postponed, and more if the
 fragment is large. Set `STET_MEMORY` to a limit in bytes, so that a search that runs out of memory
 ends a connection and not the server.
+
+## Resuming a search
+If a connection drops, send the same graph again, with the name of the last `HIT` or `UNCHECKED` that
+you received. That works on any connection, under any tag, and after a restart.
+
+    > RESUME again 20 C,O/0=1 acetic acid
+    OK
+    HIT again 6,7 benzaldehyde
+    DONE again 1 0
+
+You get what the search would have sent after that compound, and its `DONE` counts just those results.
+In every other way it's a search like any other, and can be resumed in its turn.
+
+Results come in this order, so **name the last one that you received, even if it isn't the last by
+name:**
+
+| Results | Their order | Resumed after one of them, a search sends |
+|-|-|-|
+| Easy hits | By name | The easy hits with later names, and all of the two rows below |
+| Postponed hits | By the turns that they take, and then by name | The rest of these, and all of the unchecked |
+| Unchecked compounds | By name | The unchecked with later names |
+
+The name has to be in the collection. It needn't contain the fragment, and one that the search wouldn't
+list is taken as a place among the easy hits.
+
+**The server remembers nothing of the broken search.** It uses the collection and the work limit as they
+are at the `RESUME`. If either has changed meanwhile, results may be missed or repeated, and only a new
+`SEARCH` is sure to give the whole picture.
+
+After an easy hit, the next comes as quickly as it would have. But reaching the postponed hits and
+`DONE` can take as long as a whole search, since the earlier compounds are compared again to find those
+that had been set aside.
 
 ## Aromatic rings
 A tool may draw an aromatic ring with `:`, or with single and double bonds, starting anywhere. The
@@ -161,7 +194,8 @@ with `unknown_element` or, for `~`, `bad_bond`.
 ## What's proved
 These hold for every fragment, collection and work limit, and every order of requests. The rule for
 aromatic rings is defined in src/aromaticity.stet, a match by `is_match` in src/fragment.stet, a step
-in src/backtracking.stet, and what a client may be sent in src/transcript.stet.
+in src/backtracking.stet, the order of results in src/query.stet, and what a client may be sent in
+src/transcript.stet.
 
 **Aromatic rings**
 - Every bond of every compound and fragment counts as the rule says, whether the graph came in a
@@ -180,15 +214,27 @@ in src/backtracking.stet, and what a client may be sent in src/transcript.stet.
 - The quick screen never discards a true match, and nor does the comparison.
 - The screen discards a compound exactly if it has too few atoms, falls short in a count of an element
   or a type of bond, or has no element of some list. That the counting is right is only tested.
-- When a search is done, it has listed every compound that contains the fragment, and every one that
-  was abandoned. No compound appears twice.
+- When a `SEARCH` is done, it has listed every compound that contains the fragment, and every one that
+  was abandoned. No compound appears twice in it, or in a `RESUME`.
 - A compound is unchecked exactly if it passes the screen, and backtracking has no answer for it
   within the work limit. Backtracking never takes more steps than trying every atom of the compound
   for every atom of the fragment, in every combination.
-- The hits that take one turn come first, in order of name, and the unchecked compounds come last.
+- The hits that take one turn come first, and the unchecked compounds come last, both in order of name.
+  The other hits come between, by their turns and then their names. None is ever skipped over.
+
+**Resuming**
+- A resumed search never sends the compound that it names. It isn't opened unless that one is in the
+  collection.
+- Given a broken search's last result, it sends just the compounds that hadn't yet been sent, in the
+  same order, even if that search was itself resumed. This supposes the same compounds and work limit,
+  and that the fragment's atoms are tried in the same order. That the same graph always gets the same
+  order is only tested.
+- After an easy hit, or a compound that the search doesn't list, it sends the easy hits with later
+  names and no others, and all of the postponed hits and unchecked compounds.
 
 **Progress**
-- A turn takes at most 5,000 steps, and no compound gets a second until all have had their first.
+- A turn takes at most 5,000 steps, and no compound gets a second until all have had their first,
+  apart from the one that a `RESUME` names.
 - A search that has credit ends after a finite number of turns. The searches count as resting only
   when each has a result and no credit.
 - A connection's searches work in rounds. In a round, each does at least 5,000 steps' worth of work,
@@ -196,8 +242,8 @@ in src/backtracking.stet, and what a client may be sent in src/transcript.stet.
   itself, and that its count reflects the time taken is only tested.
 
 **Conversations**
-- An accepted `SEARCH`, `MORE` or `CANCEL` applies to the tag that it names, with the credit and the
-  fragment that it gives. A refused request leaves the searches as they were.
+- An accepted `SEARCH`, `RESUME`, `MORE` or `CANCEL` applies to the tag that it names, with the credit,
+  the fragment and the name that it gives. A refused request leaves the searches as they were.
 - Each result goes out under its own search's tag, and only with credit that was granted to that one.
 - `DONE` comes once and last, with the right counts. Nothing of a search follows its `CANCEL`.
 - `ADD` and `REMOVE` change only the compound that they name, and get `OK` only after that change
@@ -220,8 +266,10 @@ end the connection.
   graph's rings are recognized quickly. test/sharing.stet times those on the built server.
 - That a fragment's atoms are tried in a good order. Any order gives right hits, but a poor one
   would leave more compounds unchecked.
-- That the screen's counts discard all that they should, and the order among the postponed hits and
-  among the unchecked. Random fragments with marks are checked against a model (src/mark_model.tests).
+- That the screen's counts discard all that they should. Random fragments with marks are checked
+  against a model (src/mark_model.tests).
+- That a resumed search's hits have the same atoms as the whole search's, and that its next easy hit
+  doesn't wait for the compounds before the named one.
 - That a fragment without marks gets the very lines that it got before there were marks
   (src/unmarked.tests), and that many marks take little time.
 - That a confirmed `ADD` or `REMOVE` survives a crash or a power failure.

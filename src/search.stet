@@ -248,6 +248,7 @@ pub fn Search.take_turn(edit self) -> Finding? {
         return none
       }
 
+      // Whatever else is still owed comes later, so this is the next result.
       prove @query.is_owed(candidate.name) and not is_lowest
       prove every waiting in @undecided.items() {
         @query.comes_before(candidate.name, waiting.name)
