@@ -192,18 +192,27 @@ atom gets `ERR unknown_element`. A compound is one definite structure, so `ADD` 
 with `unknown_element` or, for `~`, `bad_bond`.
 
 ## What's proved
-These hold for every fragment, collection and work limit, and every order of requests. The rule for
-aromatic rings is defined in src/aromaticity.stet, a match by `is_match` in src/fragment.stet, a step
-in src/backtracking.stet, the order of results in src/query.stet, and what a client may be sent in
-src/transcript.stet.
+These hold for every fragment, collection and work limit, and every order of requests. They share
+these gaps:
+- The proofs begin once a request has been read, and end before its results are written as lines.
+- They say what an accepted request does. That a good request is accepted is only tested.
+- "The collection" is the one that a request is handed. That this is the saved collection, as it is at
+  that moment, is only tested.
+- They assume that the library's store works as it says, and they don't rule out a panic, which would
+  end the connection.
+
+A **step** tries one of the compound's atoms for one of the fragment's, or takes one back. A **turn**
+is up to 5,000 steps on one compound. A hit is **easy** if it takes one turn, and **postponed** if it
+takes more.
 
 **Aromatic rings**
-- Every bond of every compound and fragment counts as the rule says, whether the graph came in a
-  request or from the disk. The results below are about bonds as they count.
+- Every bond of every compound and fragment counts as [the rule](#aromatic-rings) says, whether the
+  graph came in a request or from the disk. The results below are about bonds as they count.
 - A fragment's rings are decided with each list as its first element, `*` as C and `~` as `-`.
-- Two drawings that have the same aromatic rings, and differ only along them, count as the same graph.
-  So each contains the other.
-- A compound's graph is handed over as it was drawn, both to be saved and to be written for `GET`.
+- Two drawings contain each other if the rule finds the same aromatic rings in both, and they differ
+  only along those. It doesn't always find the same rings in two drawings of one compound: where two
+  rings share a nitrogen, drawing just one of them with `:` can keep the other from being aromatic.
+- Recognizing a compound's rings doesn't change the drawing that's saved, or that `GET` is given.
 
 **Results**
 - Every hit names a compound of the collection, and maps the fragment onto distinct atoms of it, with
@@ -214,45 +223,46 @@ src/transcript.stet.
 - The quick screen never discards a true match, and nor does the comparison.
 - The screen discards a compound exactly if it has too few atoms, falls short in a count of an element
   or a type of bond, or has no element of some list. That the counting is right is only tested.
-- When a `SEARCH` is done, it has listed every compound that contains the fragment, and every one that
-  was abandoned. No compound appears twice in it, or in a `RESUME`.
-- A compound is unchecked exactly if it passes the screen, and backtracking has no answer for it
-  within the work limit. Backtracking never takes more steps than trying every atom of the compound
-  for every atom of the fragment, in every combination.
-- The hits that take one turn come first, and the unchecked compounds come last, both in order of name.
-  The other hits come between, by their turns and then their names. None is ever skipped over.
+- When a `SEARCH` is done, it has listed every compound that contains the fragment, as a hit or as
+  unchecked, and every one that was abandoned. No compound appears twice in it, or in a `RESUME`.
+- A compound is unchecked exactly if it passes the screen, and the work limit's steps don't decide it.
+  A high enough limit decides every compound. That the default is enough for ordinary ones is only
+  tested.
+- Easy hits come first, by name. Postponed hits follow, by their turns and then their names. Unchecked
+  compounds come last, by name. None is ever skipped over.
 
 **Resuming**
 - A resumed search never sends the compound that it names. It isn't opened unless that one is in the
   collection.
 - Given a broken search's last result, it sends just the compounds that hadn't yet been sent, in the
-  same order, even if that search was itself resumed. This supposes the same compounds and work limit,
-  and that the fragment's atoms are tried in the same order. That the same graph always gets the same
-  order is only tested.
-- After an easy hit, or a compound that the search doesn't list, it sends the easy hits with later
+  same order, even if that search was itself resumed. The compounds and the work limit must be the
+  same. Both searches must also try the fragment's atoms in the same order, which is only tested.
+- After an easy hit, or a compound that a `SEARCH` wouldn't list, it sends the easy hits with later
   names and no others, and all of the postponed hits and unchecked compounds.
 
 **Progress**
 - A turn takes at most 5,000 steps, and no compound gets a second until all have had their first,
   apart from the one that a `RESUME` names.
-- A search that has credit ends after a finite number of turns. The searches count as resting only
-  when each has a result and no credit.
+- A search that keeps getting credit and turns comes to an end. It waits for credit only when it has a
+  result to send. That the connection keeps giving it turns is only tested.
 - A connection's searches work in rounds. In a round, each does at least 5,000 steps' worth of work,
   unless it ends or runs out of credit, and less than three times that. The search counts that work
   itself, and that its count reflects the time taken is only tested.
 
 **Conversations**
 - An accepted `SEARCH`, `RESUME`, `MORE` or `CANCEL` applies to the tag that it names, with the credit,
-  the fragment and the name that it gives. A refused request leaves the searches as they were.
+  the fragment and the name that it gives. A refused request leaves the searches as they were, but
+  `unknown_command` ends them with the connection.
 - Each result goes out under its own search's tag, and only with credit that was granted to that one.
-- `DONE` comes once and last, with the right counts. Nothing of a search follows its `CANCEL`.
+- `DONE` comes once and last, with the right counts. Nothing of a search follows the `OK` to its
+  `CANCEL`.
 - `ADD` and `REMOVE` change only the compound that they name, and get `OK` only after that change
   was made and the store has accepted it. An `ADD` is refused if the name is taken or the collection
   is full.
 
-The proofs reach from a parsed request to the notices that are handed over to be written and sent.
-They assume that the library's store works as it says, and they don't rule out a panic, which would
-end the connection.
+The rule for aromatic rings is defined in src/aromaticity.stet, a match by `is_match` in
+src/fragment.stet, a step in src/backtracking.stet, the order of results in src/query.stet, and what a
+client may be sent in src/transcript.stet.
 
 ## What's only tested
 - Reading requests, graphs and marks, writing notices as lines, and which reason an `ERR` gives.
