@@ -2,14 +2,15 @@
 import exec
 import net
 import settings
+import tasks
 import server/listener
 
 pub fn server_port() -> net.Port { settings.port("PORT") else panic("PORT isn't set") }
 
-// With this work limit, a hopeless comparison outlasts the script.
-pub fn start_server(port: net.Port) -> exec.Child {
+// Unless it's given a lower work limit, a hopeless comparison outlasts the script.
+pub fn start_server(port: net.Port, work_limit: Int = 1_000_000_000_000) -> exec.Child {
   program = Env.get("PROGRAM") else panic("PROGRAM isn't set")
-  flags = ["--listen", "127.0.0.1:{port}", "--work-limit", "1000000000000"]
+  flags = ["--listen", "127.0.0.1:{port}", "--work-limit", "{work_limit}"]
   :started(server) = exec.start(exec.any_program(program, flags), exec.Start {
     output: :pipe,
     error: :inherit,
@@ -61,4 +62,24 @@ pub fn read_line(edit client: listener.Connection) -> Text {
 pub fn expect_line(edit client: listener.Connection, expected: Str) {
   line = read_line(edit client)
   if line != expected { panic("expected {expected}, but got {line}") }
+}
+
+pub fn add_ethanols(port: net.Port, count: Size) {
+  requests = List.filled_by(count, i => "ADD C,C,O/0-1,1-2 ethanol {i}\n")
+  with_client(port, client => {
+    for batch in requests.chunks(1_000) {
+      client.send(batch.join(""))
+      for _ in batch { expect_line(edit client, "OK") }
+    }
+  })
+}
+
+pub fn add_grids(port: net.Port, count: Size) {
+  with_client(port, client => {
+    for i in 0..count { ask(edit client, "ADD {grid(20)} grid {i}", "OK") }
+  })
+}
+
+pub fn is_within(percent: Int, one: Int, other: Int) -> Bool {
+  100 * max(one, other) <= (100 + percent) * min(one, other)
 }

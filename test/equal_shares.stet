@@ -1,0 +1,91 @@
+// Times searches of 100,000 compounds on the built server, beside other work. Each timing may be
+// repeated, to allow for a busy machine.
+import net
+import tasks
+import server/listener
+import ./driver { ask, expect_line, is_within, read_line, ring, with_client }
+
+const attempts = 5
+
+fn main() {
+  port = driver.server_port()
+  server = driver.start_server(port, work_limit: 1_000_000)
+  driver.add_ethanols(port, 100_000)
+  for searches in [[1, 16], [16, 1], [1, 4], [1, 1]] {
+    if not any _ in 0..attempts { finish_equally_often(port, searches) } {
+      panic("two connections got unequal shares")
+    }
+  }
+
+  driver.add_grids(port, 60)
+  if not any _ in 0..attempts { is_as_fast_beside_many_searches(port) } {
+    panic("a stubborn search's share depended on how many searches the others had")
+  }
+
+  driver.stop_server(server)
+}
+
+// Two clients connect in order, and keep these numbers of searches going for five seconds.
+fn finish_equally_often(port: net.Port, searches: [Int; 2]) -> Bool {
+  start = Clock.monotonic() + 100ms
+  finishes = tasks.map_index(2, f: i => {
+    _ = tasks.sleep(i * 50ms)
+    socket = net.connect("127.0.0.1", port)
+    var client = listener.wrap_outgoing(socket.id(), 30s)
+    _ = tasks.sleep(start - Clock.monotonic())
+    repeat_searches(edit client, searches[i], until: start + 5s)
+  })
+
+  // A connection's searches end together. Counting up to such a moment leaves out no work that's
+  // nearly done, which on a slow machine would be more than the margin.
+  busier = if searches[0] > searches[1] { 0 } else { 1 }
+  whole_batches = finishes[busier].size / searches[busier]
+  end = finishes[busier].get(whole_batches * searches[busier] - 1) else return false
+  counts = finishes.map(times => times.count(time => time <= end))
+  Log.line("connections with {searches} searches finished {counts}")
+  is_within(15, counts[0], counts[1])
+}
+
+// Sends each search again at its DONE, and returns when those came.
+fn repeat_searches(
+  edit client: listener.Connection,
+  count: Int,
+  until: MonotonicTime,
+) -> List<MonotonicTime> {
+  for i in 0..count { client.send("SEARCH t{i} 20 N\n") }
+  var finishes = List<MonotonicTime>()
+  while Clock.monotonic() < until {
+    line = read_line(edit client)
+    if line == "OK" { continue }
+    ["DONE", tag, "0", "0"] = line.words().list() else panic("expected DONE, but got {line}")
+    finishes.push(Clock.monotonic())
+    client.send("SEARCH {tag} 20 N\n")
+  }
+
+  finishes
+}
+
+fn is_as_fast_beside_many_searches(port: net.Port) -> Bool {
+  beside_few = time_stubborn_search(port, neighbors: 4, searches_each: 1)
+  beside_many = time_stubborn_search(port, neighbors: 4, searches_each: 16)
+  Log.line("a stubborn search took {beside_few} beside 4 others, and {beside_many} beside 64")
+  is_within(15, beside_few.micros(), beside_many.micros())
+}
+
+fn time_stubborn_search(port: net.Port, neighbors: Size, searches_each: Size) -> Duration {
+  socket = net.connect("127.0.0.1", port)
+  var client = listener.wrap_outgoing(socket.id(), 30s)
+  if neighbors > 0 {
+    for i in 0..searches_each { ask(edit client, "SEARCH t{i} 1000 {ring("C", 101)}", "OK") }
+    return time_stubborn_search(port, neighbors - 1, searches_each)
+  }
+
+  began = Clock.monotonic()
+  ask(edit client, "SEARCH s 1000 {ring("C", 101)}", "OK")
+  for name in List.filled_by(60, i => "grid {i}").sorted() {
+    expect_line(edit client, "UNCHECKED s {name}")
+  }
+
+  expect_line(edit client, "DONE s 0 60")
+  Clock.monotonic() - began
+}
