@@ -34,6 +34,8 @@
 14. A search that I resume is still one search for rules 3 and 4, however often it breaks off, so long
     as the collection and the work limit stay the same.
 15. A `SEARCH` gets exactly the lines that it got before there was `RESUME`, and is as fast.
+16. My connection gets about the same time as any other that's searching, however many searches either
+    has open, easy or stubborn.
 
 ## Other rules
 - The compound may have more bonds among the matched atoms than the fragment has, so a chain is found
@@ -64,6 +66,8 @@
 - A search that's out of credit works until it has one more result, and then waits.
 - The searches on a connection get about equal shares of its time, however stubborn their compounds
   are. Its waiting requests get as much time as all of those together.
+- A connection that was idle is owed nothing for it, though it may make up 5 ms of the core that it
+  missed, as between a `DONE` and its next `SEARCH`.
 - A connection whose first line looks like an HTTP request, such as `GET x HTTP/1.1`, is closed
   without a reply.
 - A request has 30 seconds to arrive in full, even while a search is working, or the client gets

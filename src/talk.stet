@@ -7,6 +7,7 @@ import server/listener
 import server/rules
 import server/saved_state
 import ./collection { Collection, database }
+import ./core_share { CoreShare }
 import ./molecule
 import ./notation
 import ./protocol
@@ -40,7 +41,7 @@ pub fn handle_connection(edit connection: listener.Connection, work_limit: WorkL
   claim never uses listener.Connection.send except [answer, advance_searches]
   claim before answer(_, _, _, limit) { limit == work_limit }
 
-  var session = Session()
+  var session = Session(), share = CoreShare()
   var request_deadline: MonotonicTime? = none
   var next_round = Clock.monotonic()
   loop {
@@ -51,12 +52,14 @@ pub fn handle_connection(edit connection: listener.Connection, work_limit: WorkL
         return
       }
 
+      share.end_lap()
       if Clock.monotonic() < next_round { continue }
     }
 
     if session.has_work() {
       // The requests that are waiting get as much time as the searches have just had.
       round_time = advance_searches(edit connection, edit session)
+      share.end_lap()
       next_round = Clock.monotonic() + round_time
     }
   }
@@ -105,7 +108,6 @@ fn advance_searches(edit connection: listener.Connection, edit session: Session)
   round_time = Clock.monotonic() - began
 
   connection.send(protocol.write(notices))
-  _ = tasks.yield_now()  // If this task was canceled, its next read fails.
   round_time
 }
 
