@@ -596,6 +596,23 @@ test "a RESUME that races with the removal of its compound is refused, or gives 
   })
 }
 
+// ## Requests beside searches
+
+// Just screening these takes a search ten rounds.
+fn add_large_compounds() {
+  for i in 0..30 { add(List.filled(1_000, "S").join(","), "sulfur {i}") }
+}
+
+// Work takes no time here, so a search that's given any time at all runs to its end.
+test "a search is given the time that a request took to save" {
+  change = each("ADD O water", "REMOVE sulfur 0")
+  with_server(() => {
+    add_large_compounds()
+    set_disk_fault(:slow(20ms))
+    expect send("a", "SEARCH s 9 N\n{change}\nADD C methane\n") == "OK\nOK\nDONE s 0 0\nOK\n"
+  })
+}
+
 // ## Timeouts
 
 // Work takes no time here, so the search is drawn out by a client that's slow to read. It has 300

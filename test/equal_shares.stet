@@ -17,6 +17,10 @@ fn main() {
     }
   }
 
+  if not any attempt in 0..attempts { keeps_pace_during_import(port, attempt) } {
+    panic("an import starved a search on its own connection")
+  }
+
   driver.add_grids(port, 60)
   if not any _ in 0..attempts { is_as_fast_beside_many_searches(port) } {
     panic("a stubborn search's share depended on how many searches the others had")
@@ -63,6 +67,37 @@ fn repeat_searches(
   }
 
   finishes
+}
+
+fn keeps_pace_during_import(port: net.Port, attempt: Int) -> Bool {
+  additions = List.filled_by(30_000, i => "ADD O water {30_000 * attempt + i}\n")
+  alone = time_search_before(port, [])
+  during = time_search_before(port, additions)
+  Log.line("a search took {alone} alone, and {during} during an import")
+  during <= 3 * alone
+}
+
+// Returns how long DONE took to come. Each request has to get OK.
+fn time_search_before(port: net.Port, requests: [Text]) -> Duration {
+  socket = net.connect("127.0.0.1", port)
+  var client = listener.wrap_outgoing(socket.id(), 30s)
+  lines = "SEARCH s 20 C!,C!/0-1\n{requests.join("")}"
+  began = Clock.monotonic()
+  var done: MonotonicTime? = none
+  _ = tasks.all(
+    () => {
+      for _ in 0..requests.size + 2 {
+        match read_line(edit client) {
+          "DONE s 0 0" if done is none => done = Clock.monotonic()
+          "OK" => {}
+          else => panic("a request didn't get OK")
+        }
+      }
+    },
+    () => Net.write(socket, lines),
+  )
+
+  (done else panic("the search didn't end")) - began
 }
 
 fn is_as_fast_beside_many_searches(port: net.Port) -> Bool {
