@@ -4,11 +4,10 @@ import net
 import random
 import tasks
 import server/listener
-import ./driver { ask, is_within, read_line, with_client }
+import ./driver { ask, read_line, with_client }
 
-const cases = 12
+const cases = 24
 const attempts = 10
-const margin_percent = 20
 
 // Their rounds take very different times.
 type Kind = screened_out | compared | found | stubborn | crowded
@@ -33,8 +32,15 @@ fn crowded_chain(size: Size, reach: Size) -> Text {
   "{List.filled(size, "N").join(",")}/{bonds.join(",")}"
 }
 
+// A client sends a batch of these whenever no more than `backlog` are unanswered.
+table Requests    | lines: Str                        | batch: Size | backlog: Size | saves: Bool {
+  lookups         | "GET ethanol 0\n"                 | 5_000       | 15_000        | false
+  changes         | "ADD P scratch\nREMOVE scratch\n" | 25          | 100           | true
+  awaited_changes | "ADD P scratch\nREMOVE scratch\n" | 1           | 0             | true
+}
+
 // What one connection asks for at once.
-data Load { kind: Kind, searches: Size }
+data Load { kind: Kind, searches: Size, requests: Requests? }
 
 fn main() {
   port = driver.server_port()
@@ -44,9 +50,12 @@ fn main() {
   with_client(port, client => ask(edit client, "ADD {crowded_chain(30, reach: 8)} crowd", "OK"))
 
   var rng = random.new(1)
-  for _ in 0..cases {
-    mine = draw_load(edit rng)
-    others = List.filled_by(rng.between(1, 3), _ => draw_load(edit rng))
+  for case in 0..cases {
+    mine = draw_load(edit rng, if case % 2 == 0 { none } else { rng.choice(Requests.all) })
+    others = List.filled_by(rng.between(if mine.requests is none { 1 } else { 0 }, 3), _ => {
+      draw_load(edit rng, if rng.chance(0.25) { :lookups } else { none })
+    })
+
     if not any _ in 0..attempts { gets_its_share(port, mine, others) } {
       panic("a connection's searches didn't get their share")
     }
@@ -55,23 +64,36 @@ fn main() {
   driver.stop_server(server)
 }
 
-fn draw_load(edit rng: random.Rng) -> Load {
-  Load { kind: Kind.all[rng.below(Kind.all.size)], searches: [1, 4, 16][rng.below(3)] }
+fn draw_load(edit rng: random.Rng, requests: Requests?) -> Load {
+  Load { kind: Kind.all[rng.below(Kind.all.size)], searches: [1, 4, 16][rng.below(3)], requests }
 }
 
 fn gets_its_share(port: net.Port, mine: Load, others: [Load]) -> Bool {
-  due = time_of(port, mine) * (others.size + 1)
+  alone = time_of(port, Load { ..mine, requests: none })
   taken = tasks.cancel_when(
     () => time_of(port, mine),
-    () => tasks.each_index(others.size, f: i => keep_busy(port, others[i])),
+    () => {
+      tasks.each_index(others.size, f: i => keep_busy(port, others[i]))
+      _ = tasks.sleep(forever)  // If there are no others, ending would cancel the timing.
+    },
   )
 
-  Log.line("{mine} beside {others} took {taken}, and should take {due}")
-  is_within(margin_percent, taken.micros(), due.micros())
+  connections = others.size + 1
+  percent = 100 * taken / alone
+  (least, most) = match mine.requests {
+    none => (83 * connections, 120 * connections)
+
+    // Waiting for the disk uses none of the connection's share of the core.
+    some(requests) if requests.saves => (75 * max(connections, 2), 270 * connections)
+    some(_) => (150 * connections, 270 * connections)
+  }
+
+  Log.line("{mine} beside {others} took {percent}% of its time alone, for {least} to {most}")
+  least <= percent <= most
 }
 
 fn keep_busy(port: net.Port, load: Load) {
-  with_client(port, client => loop { run(edit client, load) }) catch _ {
+  with_client(port, client => loop { _ = run(edit client, load) }) catch _ {
     if not tasks.is_canceled() { panic("a busy client lost its connection") }
   }
 }
@@ -80,19 +102,34 @@ fn keep_busy(port: net.Port, load: Load) {
 fn time_of(port: net.Port, load: Load) -> Duration {
   socket = net.connect("127.0.0.1", port)
   var client = listener.wrap_outgoing(socket.id(), 30s)
-  began = Clock.monotonic()
-  for _ in 0..16 / load.searches { run(edit client, load) }
-  Clock.monotonic() - began
+  var total = 0s
+  for _ in 0..16 / load.searches { total += run(edit client, load) }
+  total
 }
 
-fn run(edit client: listener.Connection, load: Load) {
-  client.send(
-    List.filled_by(load.searches, i => "SEARCH {i} 1000000 {load.kind.fragment()}\n").join("")
-  )
-  var open = load.searches
+// Returns how long the searches took. The requests keep coming until they have ended.
+fn run(edit client: listener.Connection, load: Load) -> Duration {
+  searches = List.filled_by(load.searches, i => "SEARCH {i} 1000000 {load.kind.fragment()}\n")
+  began = Clock.monotonic()
+  client.send(searches.join(""))
+  var open = load.searches, unanswered: Int = load.searches
   while open > 0 {
+    if load.requests is some(requests) and unanswered <= requests.backlog {
+      client.send(requests.lines.repeat(requests.batch))
+      client.flush()
+      unanswered += requests.lines.count("\n") * requests.batch
+    }
+
     line = read_line(edit client)
     if line.starts_with("ERR") { panic("a request was refused") }
+    if line.starts_with("OK") { unanswered -= 1 }
     if line.starts_with("DONE") { open -= 1 }
   }
+
+  time = Clock.monotonic() - began
+  for _ in 0..unanswered {
+    if not read_line(edit client).starts_with("OK") { panic("a request was refused") }
+  }
+
+  time
 }

@@ -79,7 +79,3 @@ pub fn add_grids(port: net.Port, count: Size) {
     for i in 0..count { ask(edit client, "ADD {grid(20)} grid {i}", "OK") }
   })
 }
-
-pub fn is_within(percent: Int, one: Int, other: Int) -> Bool {
-  100 * max(one, other) <= (100 + percent) * min(one, other)
-}

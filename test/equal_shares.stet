@@ -3,7 +3,7 @@
 import net
 import tasks
 import server/listener
-import ./driver { ask, expect_line, is_within, read_line, ring, with_client }
+import ./driver { ask, expect_line, read_line, ring, with_client }
 
 const attempts = 5
 
@@ -47,7 +47,7 @@ fn finish_equally_often(port: net.Port, searches: [Int; 2]) -> Bool {
   end = finishes[busier].get(whole_batches * searches[busier] - 1) else return false
   counts = finishes.map(times => times.count(time => time <= end))
   Log.line("connections with {searches} searches finished {counts}")
-  is_within(15, counts[0], counts[1])
+  is_within_15_percent(counts[0], counts[1])
 }
 
 // Sends each search again at its DONE, and returns when those came.
@@ -104,7 +104,7 @@ fn is_as_fast_beside_many_searches(port: net.Port) -> Bool {
   beside_few = time_stubborn_search(port, neighbors: 4, searches_each: 1)
   beside_many = time_stubborn_search(port, neighbors: 4, searches_each: 16)
   Log.line("a stubborn search took {beside_few} beside 4 others, and {beside_many} beside 64")
-  is_within(15, beside_few.micros(), beside_many.micros())
+  is_within_15_percent(beside_few.micros(), beside_many.micros())
 }
 
 fn time_stubborn_search(port: net.Port, neighbors: Size, searches_each: Size) -> Duration {
@@ -123,4 +123,8 @@ fn time_stubborn_search(port: net.Port, neighbors: Size, searches_each: Size) ->
 
   expect_line(edit client, "DONE s 0 60")
   Clock.monotonic() - began
+}
+
+fn is_within_15_percent(one: Int, other: Int) -> Bool {
+  100 * max(one, other) <= 115 * min(one, other)
 }
