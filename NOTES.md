@@ -36,6 +36,8 @@
 15. A `SEARCH` gets exactly the lines that it got before there was `RESUME`, and is as fast.
 16. My connection gets about the same time as any other that's searching, however many searches either
     has open, easy or stubborn.
+17. My searches get about half of my connection's time while my requests keep coming, however long
+    each takes to save, and the requests get the rest. One that follows a quiet spell is answered at once.
 
 ## Other rules
 - The compound may have more bonds among the matched atoms than the fragment has, so a chain is found
@@ -65,7 +67,10 @@
   space after the graph, it gets `bad_name`, as an `ADD` does.
 - A search that's out of credit works until it has one more result, and then waits.
 - The searches on a connection get about equal shares of its time, however stubborn their compounds
-  are. Its waiting requests get as much time as all of those together.
+  are.
+- A quiet spell is 100 ms with no request. After a shorter gap, a request waits until the searches have
+  had as long as the earlier ones took, so a tool that waits for each `OK` doesn't starve them either.
+  A shutdown ends that wait. Waiting for a client to read counts for neither side.
 - A connection that was idle is owed nothing for it, though it may make up 5 ms of the core that it
   missed, as between a `DONE` and its next `SEARCH`.
 - A connection whose first line looks like an HTTP request, such as `GET x HTTP/1.1`, is closed

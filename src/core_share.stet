@@ -18,22 +18,28 @@ pub type CoreShare {
   level: Duration = 0s,  // Where it stood in the line then.
 }
 
+// What some work took. `elapsed` includes a wait that it caused.
+pub data Cost { on_core: Duration, elapsed: Duration }
+
 pub fn CoreShare.new() -> CoreShare { CoreShare { last_reading: time_on_core() } }
 
 // Counts the work since the last call, and lets the others go if it's their turn.
-pub fn CoreShare.end_lap(edit self) {
+pub fn CoreShare.end_lap(edit self) -> Cost {
   earlier = replace(edit @last_reading, time_on_core())
-  @spend(@last_reading - earlier)
+  on_core = @last_reading - earlier
+  Cost { on_core, elapsed: on_core + @spend(on_core) }
 }
 
 // This leaves out all of the connection's waits. A simulation has no reading, and work takes no
 // time there.
 fn time_on_core() -> Duration { (runtime.read(:cpu_micros) else 0) * 1us }
 
-fn CoreShare.spend(edit self, time: Duration) {
+// Returns how long the connection then had to wait.
+fn CoreShare.spend(edit self, time: Duration) -> Duration {
   @used += time
-  if @used < slice { return }
+  if @used < slice { return 0s }
 
+  began = Clock.monotonic()
   place = Core.join(@level, @used)
   @level = place.level
   @used = 0s
@@ -42,6 +48,7 @@ fn CoreShare.spend(edit self, time: Duration) {
   // read fails.
   _ = tasks.sleep(0s)
   _ = called.derive(place.id).wait_until(forever, () => Core.is_first(place.id))
+  Clock.monotonic() - began
 }
 
 const called = tasks.Notify.new()

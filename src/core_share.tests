@@ -19,7 +19,7 @@ fn work(connection: Int, lap: Duration, until_total: Duration) {
   var share = CoreShare()
   while Usage.total() < until_total {
     Usage.add(connection, lap)
-    share.spend(lap)
+    _ = share.spend(lap)
   }
 }
 
@@ -53,7 +53,7 @@ test "a connection that's stopped while it waits in line holds nobody up" {
       () => panic("stopped"),
       () => {
         var share = CoreShare()
-        share.spend(1ms)
+        _ = share.spend(1ms)
       },
     )
   ) catch tasks.StopReport(_) {}

@@ -613,6 +613,26 @@ test "a search is given the time that a request took to save" {
   })
 }
 
+test "a search's results don't wait for the requests that are still to be answered" {
+  with_server(() => {
+    add_large_compounds()
+    set_disk_fault(:slow(700ms))
+    requests = "SEARCH s 9 N\nADD O water\nADD C methane\nGET water\n"
+    expect send("a", requests) == "OK\nOK\nDONE s 0 0\n"
+    expect send("a", "") == "OK\nOK O\n"
+  })
+}
+
+test "a shutdown answers the requests that have arrived, though a search is owed time" {
+  with_server(() => {
+    add_large_compounds()
+    set_disk_fault(:slow(500ms))
+    _ = write_bytes("a", "SEARCH s 9 N\nADD O water\nGET water\n", 100ms)
+    send_sigterm()
+    expect send("a", "") == "OK\nOK\nOK O\nBYE shutdown\n"
+  })
+}
+
 // ## Timeouts
 
 // Work takes no time here, so the search is drawn out by a client that's slow to read. It has 300

@@ -7,12 +7,13 @@ import server/listener
 import server/rules
 import server/saved_state
 import ./collection { Collection, database }
-import ./core_share { CoreShare }
+import ./core_share { CoreShare, Cost }
 import ./molecule
 import ./notation
 import ./protocol
 import ./query { Query, WorkLimit }
 import ./session { SearchRefusal, Session }
+import ./split { Split }
 import ./transcript { Notice, as_sent }
 
 // How long a request may take to arrive.
@@ -41,26 +42,37 @@ pub fn handle_connection(edit connection: listener.Connection, work_limit: WorkL
   claim never uses listener.Connection.send except [answer, advance_searches]
   claim before answer(_, _, _, limit) { limit == work_limit }
 
-  var session = Session(), share = CoreShare()
+  var session = Session(), share = CoreShare(), split = Split()
+  var request: List<u8>? = none  // This has been read, and waits for its turn.
   var request_deadline: MonotonicTime? = none
-  var next_round = Clock.monotonic()
   loop {
-    connection.mark_idle()
-    if next_request(edit connection, session, edit request_deadline) is some(line) {
+    if request is none {
+      connection.mark_idle()
+      request = next_request(edit connection, session, edit request_deadline)
+    }
+
+    // A shutdown ends the searches anyway, and has little time for the requests that have arrived.
+    is_searching = session.has_work()
+    may_answer = not is_searching or split.is_request_next() or listener.is_draining()
+    if may_answer and request.take() is some(line) {
       request_deadline = none
-      answer(edit connection, line, edit session, work_limit) catch protocol.NotACommand(_) {
+      delay = answer(
+        edit connection,
+        line,
+        edit session,
+        work_limit,
+      ) catch protocol.NotACommand(_) {
         return
       }
 
-      share.end_lap()
-      if Clock.monotonic() < next_round { continue }
-    }
-
-    if session.has_work() {
-      // The requests that are waiting get as much time as the searches have just had.
-      round_time = advance_searches(edit connection, edit session)
-      share.end_lap()
-      next_round = Clock.monotonic() + round_time
+      on_core = share.end_lap().on_core
+      match delay {
+        some(time) => split.count_request(Cost { on_core, elapsed: max(time, on_core) })
+        none => split = Split()
+      }
+    } else if is_searching {
+      advance_searches(edit connection, edit session)
+      split.count_round(share.end_lap(), is_request_waiting: request is not none)
     }
   }
 }
@@ -88,6 +100,10 @@ fn next_request(
 }
 
 fn look_for_line(edit connection: listener.Connection) -> List<u8>? {
+  // `read_line_or` would yield between the lines of a burst, and so give away this connection's
+  // share.
+  if connection.buffered().has('\n') { return connection.read_line(protocol.max_line_size) }
+
   // A client that's waiting for results isn't idle, however long it has been silent.
   idle_timeout = replace(edit connection.idle_timeout, forever)
   line = connection.read_line_or(protocol.max_line_size, no_wakeup, () => true)
@@ -95,28 +111,29 @@ fn look_for_line(edit connection: listener.Connection) -> List<u8>? {
   line
 }
 
-// Runs one round, and returns how long it took, apart from sending what it found.
-fn advance_searches(edit connection: listener.Connection, edit session: Session) -> Duration {
+// Runs one round, and sends what it found.
+fn advance_searches(edit connection: listener.Connection, edit session: Session) {
   claim Session.take_turns.calls.size == 1 and listener.Connection.send.calls.size <= 1
   claim if succeeds { listener.Connection.send returned _ }
   claim before listener.Connection.send(_, bytes) {
     any Session.take_turns(_) returned notices { bytes == protocol.write(notices).bytes }
   }
 
-  began = Clock.monotonic()
   notices = session.take_turns()
-  round_time = Clock.monotonic() - began
-
   connection.send(protocol.write(notices))
-  round_time
+
+  // `send` would hold them back until all the requests that have arrived were answered.
+  if not notices.is_empty() { connection.flush() }
 }
 
+// Returns how long the request held up the searches, or none if they had nothing to do. That
+// includes saving, but not waiting for a client that's slow to read.
 fn answer(
   edit connection: listener.Connection,
   line: [u8],
   edit session: Session,
   work_limit: WorkLimit,
-) {
+) -> Duration? {
   claim reply_to.calls.size <= 1 and listener.Connection.send.calls.size <= 1
   claim if succeeds { listener.Connection.send returned _ }
   claim before reply_to(asked, _, limit) { asked == line and limit == work_limit }
@@ -124,12 +141,15 @@ fn answer(
     reply_to failed _ or any reply_to(_, _, _) returned reply { bytes == reply.bytes + ['\n'] }
   }
 
+  began = if session.has_work() { some(Clock.monotonic()) } else { none }
   reply = reply_to(line, edit session, work_limit) catch protocol.NotACommand(failure) {
     connection.send("ERR unknown_command\n")
     fail failure
   }
 
+  delay = began.map(time => Clock.monotonic() - time)
   connection.send("{reply}\n")
+  delay
 }
 
 fn reply_to(line: [u8], edit session: Session, work_limit: WorkLimit) -> Text {

@@ -83,6 +83,9 @@ fn gets_its_share(port: net.Port, mine: Load, others: [Load]) -> Bool {
   (least, most) = match mine.requests {
     none => (83 * connections, 120 * connections)
 
+    // No request is waiting while a reply is on its way, so the searches have that time too.
+    some(:awaited_changes) => (83 * connections, 270 * connections)
+
     // Waiting for the disk uses none of the connection's share of the core.
     some(requests) if requests.saves => (75 * max(connections, 2), 270 * connections)
     some(_) => (150 * connections, 270 * connections)
