@@ -76,11 +76,16 @@ So a tool that sends a `SEARCH` and then closes may get only some of the hits, o
 to 1,000 bytes, a tag 64 printable ASCII characters, a line 32 KiB, and a grant 0 to 1,000,000
 credits. A connection has up to 16 open searches, and the collection 1,000,000 compounds.
 
-**Speed.** Searches share one core. Each connection gets an equal share of it, which its searches
-divide among them. A million made-up compounds of 15 to 60 atoms took 510 MB, and searching all of
-them took 1 to 13 seconds. The first twenty hits came within 20 ms. Rings are recognized as a graph
-arrives or is loaded, which takes about a millisecond for the most tangled. So starting with that
-million takes 10 to 20 seconds.
+**Sharing.** Searches share one core. Each busy connection gets an equal share of it, however many
+searches it has, and they divide that among them. While a connection's requests keep coming, its
+searches get about half of its time, and the requests get the rest, saving included. So a search takes
+up to about twice as long during an import. A request that follows 100 ms with none doesn't wait for the
+searches to catch up.
+
+**Speed.** A million made-up compounds of 15 to 60 atoms took 510 MB, and searching all of them took 1
+to 13 seconds. The first twenty hits came within 20 ms. Rings are recognized as a graph arrives or is
+loaded, which takes about a millisecond for the most tangled. So starting with that million takes 10
+to 20 seconds.
 
 **Memory.** A search holds some 700 bytes for each compound that it has postponed, and more if the
 fragment is large. Set `STET_MEMORY` to a limit in bytes, so that a search that runs out of memory
@@ -274,6 +279,8 @@ client may be sent in src/transcript.stet.
   conversations are checked line by line against a model (src/conversation.tests).
 - That stubborn searches don't hold up requests, other connections or new clients, and that a tangled
   graph's rings are recognized quickly. test/sharing.stet times those on the built server.
+- That connections get equal shares of the core, and that searches get half of their connection's
+  time. test/equal_shares.stet and test/drawn_shares.stet time those on the built server.
 - That a fragment's atoms are tried in a good order. Any order gives right hits, but a poor one
   would leave more compounds unchecked.
 - That the screen's counts discard all that they should. Random fragments with marks are checked
