@@ -48,8 +48,7 @@
 - `H!` is allowed, and is closed like any other atom.
 - An atom gets `bad_list` only if it's otherwise well formed, so `C|C|Xx` and `H|*` get
   `unknown_element`. If several atoms are malformed, the first decides.
-- A drawn hydrogen is an ordinary atom, so with hydrogens drawn, a near miss may be listed as
-  unchecked. There are no charges or stereocenters.
+- There are no charges or stereocenters.
 - `GET` lists the bonds in order of their atoms, with each bond's lower atom first.
 - A compound that contains the fragment in several places gets one hit, with one of those places.
 - A compound is its name, which is compared byte by byte. The same graph under two names is two

@@ -149,6 +149,10 @@ The rule has limits:
   group is found by `O,C,O/0:1,1=2`, and not by `O,C,O/0-1,1=2`.
 - Rings that are aromatic only as a pair, as in azulene, aren't recognized, so their drawings still
   have to agree.
+- Where two rings share a nitrogen, as in canthin-6-one, drawing only one of them with `:` may not
+  match other drawings. Draw both alike.
+- Loosening a ring's `=` to [`~`](#marks) can lose hits, since the ring may no longer count as aromatic.
+  Doing that to chromone's 2,3 bond loses quercetin. Loosen that ring's single bonds too.
 
 Compounds that were saved before there was this rule follow it too. Once this server has written to
 their folder, the one that saved them won't start on it, so keep a copy if you may need to go back.
@@ -168,13 +172,17 @@ A fragment can describe a class of compounds with these marks, in any mix:
 | A free phenol | `C,C,C,C,C,C,O!/0:1,0:5,0-6,1:2,2:3,3:4,4:5` |
 | An aldehyde, other than formaldehyde | `C,C!,O/0-1,1=2` |
 | A free acid | `O,C,O!/0=1,1-2` |
-| An acid, an ester or an amide | `O,C,N\|O/0=1,1-2` |
+| An acid, an ester or an amide | `O,C,N\|O/0=1,1~2` |
 
 **Closed atoms.** Each bond of the compound's atom must either be matched by one of the fragment's
 bonds at the closed atom, or lead to a hydrogen. So `C,O!/0-1` finds a hydroxyl and not an ether,
 whether or not the compound's hydrogens are drawn. A bond to another matched atom is one too many,
 unless the fragment draws it. A hydrogen that the fragment draws is an ordinary atom, which the
 compound must have. A compound is a hit if any one place fits.
+
+**Hydrogens.** With hydrogens drawn in a fragment, a near miss or even a true match may be listed as
+unchecked, since each way to swap them is tried. Use closed atoms in their place, such as `C!` for a
+chain's CH2.
 
 **Rings.** To decide which of a fragment's rings are aromatic, and for nothing else, the server takes
 a list as its first element, `*` as C and `~` as `-`, and ignores `!`. A `~` still matches any bond

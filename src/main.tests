@@ -484,6 +484,43 @@ test "a fragment's marks find a class of compounds, and nothing else" {
   })
 }
 
+test "README.md's fragment for an acid, an ester or an amide finds one in an aromatic ring" {
+  with_server(() => {
+    add("C,C,O,N/0-1,1=2,1-3", "acetamide")
+    add("C,C,O,O/0-1,1=2,1-3", "acetic acid")
+    add("C,C,O,C/0-1,1=2,1-3", "acetone")
+    add(coumarins[0], "coumarin")
+    expect send("a", "SEARCH e 9 O,C,N|O/0=1,1~2\n")
+      == "OK\nHIT e 2,1,3 acetamide\nHIT e 2,1,3 acetic acid\nHIT e 10,8,9 coumarin\nDONE e 3 0\n"
+  })
+}
+
+test "two rings that share a nitrogen match other drawings if both are drawn alike" {
+  atoms = "O,C,C,C,C,N,C,C,C,C,N,C,C,C,C,C,C"
+  plain = "{atoms}/0=1,1-2,1-10,2=3,3-4,4=5,4-9,5-6,6=7,7-8,8=9,8-16,9-10,10-11,11=12,11-16,12-13,13=14,14-15,15=16"
+  other_rings = "4:5,4:9,5:6,6:7,7:8,8:9,8:16,9:10,10:11,11:12,11:16,12:13,13:14,14:15,15:16"
+  with_server(() => {
+    add(plain, "canthin-6-one")
+    expect_hits("{atoms}/0=1,1-2,1-10,2=3,3-4,{other_rings}", [])
+    expect_hits("{atoms}/0=1,1:2,1:10,2:3,3:4,{other_rings}", ["canthin-6-one"])
+  })
+}
+
+test "loosening a ring's double bond loses a hit, unless its single bonds are loosened too" {
+  chromone = "O,C,C,C,O,C,C,C,C,C,C"
+  benzene = "5:6,5:10,6:7,7:8,8:9,9:10"
+  substituents = "3-11,11:12,11:16,12:13,13:14,14:15,15:16,2-17,7-18,9-19,13-20,14-21"
+  with_server(() => {
+    add(
+      "{chromone},C,C,C,C,C,C,O,O,O,O,O/0=1,1-2,1-10,2=3,3-4,4-5,{benzene},{substituents}",
+      "quercetin",
+    )
+    expect_hits("{chromone}/0=1,1-2,1-10,2=3,3-4,4-5,{benzene}", ["quercetin"])
+    expect_hits("{chromone}/0=1,1-2,1-10,2~3,3-4,4-5,{benzene}", [])
+    expect_hits("{chromone}/0=1,1~2,1~10,2~3,3~4,4~5,{benzene}", ["quercetin"])
+  })
+}
+
 // ## Resuming
 
 fn check_resuming_on_new_connection() {
