@@ -75,4 +75,6 @@
 - A connection whose first line looks like an HTTP request, such as `GET x HTTP/1.1`, is closed
   without a reply.
 - A request has 30 seconds to arrive in full, even while a search is working, or the client gets
-  `BYE idle`. A client that reads nothing for a minute while output is waiting is disconnected.
+  `BYE idle`.
+- A client is reset, without a `BYE`, if none of its waiting output can be sent for a minute. That
+  includes one that keeps reading, but too slowly for the output that it asked for.

@@ -62,6 +62,13 @@ the replies:
 **Keep the connection open until `DONE`.** Closing it, or just its sending side, cancels its searches.
 So a tool that sends a `SEARCH` and then closes may get only some of the hits, or none.
 
+**Read promptly.** If the server can send nothing for a minute, it resets the connection, without a
+`BYE`. That can happen to a tool that never stops reading, since the network's buffers may take longer
+than that to make room. One that read twenty of its 300,000 hits a second was reset within five minutes.
+- Grant only the credit that your tool will read promptly.
+- When you send many requests, read the replies while you send.
+- After a reset, [`RESUME`](#resuming-a-search) from the last result that you received.
+
 | `ERR` reasons | Cause |
 |-|-|
 | `unknown_command` | The line isn't a request, or isn't UTF-8. The connection is closed |
