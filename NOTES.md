@@ -21,7 +21,7 @@
 6. A stubborn compound doesn't hold up the easy matches behind it, or anybody's other requests. Nor
    does any graph within the limits, while its rings are recognized.
 7. A compound that the server said it added is still there after a crash, and one that it said it
-   removed is still gone.
+   removed is still gone, so long as its data isn't cut short, or replaced while it runs.
 8. A search that I keep granting credit to ends. Nothing of it follows its `DONE` or my `CANCEL`.
 9. Two drawings that have the same aromatic rings, and differ only along them, give the same results,
    as compounds or as fragments. A `~` is never just another drawing.

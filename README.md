@@ -16,6 +16,21 @@ limit is listed as unchecked.
 
 There's no sign-in or encryption, so listen only where everyone may change the collection.
 
+## Looking after the server
+**Stop the server before you replace its data folder.** Otherwise it goes on saving to the old one, so
+a change that gets `OK` after the swap is gone after a restart.
+
+**A data file that's cut short after a crash may open with compounds missing,** with just a line in the
+log. One opened with 240 of its 500. So keep a backup, and read the log after a crash.
+
+**Memory.** A search holds some 700 bytes for each compound that it has postponed, and more if the
+fragment is large. Set `STET_MEMORY` to a limit in bytes, so that a search that runs out of memory
+ends a connection and not the server.
+
+**An open search keeps removed compounds in memory,** even while it waits for credit, since it sees the
+collection as it was. So under a memory limit, adding them back may get `ERR not_saved`, as 37,364 of
+60,000 once did. Have such searches finished or canceled before a large re-import.
+
 ## The protocol
 Each message is a line of UTF-8, with single spaces between its parts. Here `>` marks what the
 client sends.
@@ -93,10 +108,6 @@ searches to catch up.
 to 13 seconds. The first twenty hits came within 20 ms. Rings are recognized as a graph arrives or is
 loaded, which takes about a millisecond for the most tangled. So starting with that million takes 10
 to 20 seconds.
-
-**Memory.** A search holds some 700 bytes for each compound that it has postponed, and more if the
-fragment is large. Set `STET_MEMORY` to a limit in bytes, so that a search that runs out of memory
-ends a connection and not the server.
 
 ## Resuming a search
 If a connection drops, send the same graph again, with the name of the last `HIT` or `UNCHECKED` that
