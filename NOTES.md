@@ -1,13 +1,5 @@
 # Notes
 
-## Open questions
-- **Is it right that `RESUME` follows the order of results, where that isn't the order of names?** The
-  ticket has it pick up with the next name. But postponed and unchecked compounds are listed after the
-  easy hits, whatever their names. Going by name alone would lose those that come before an easy
-  `name`, against rule 3, and repeat the easy hits that come after a stubborn one, against rule 4. So
-  `RESUME` sends what the search would have sent after `name`. With no stubborn compound, that's just
-  what the ticket says.
-
 ## Rules that must always hold
 1. Every hit maps my fragment onto distinct atoms of the compound, with the right elements and bonds,
    as README.md's rule for aromatic rings counts them, and fits all of my marks. A compound "contains"
