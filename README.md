@@ -98,11 +98,11 @@ than that to make room. One that read twenty of its 300,000 hits a second was re
 to 1,000 bytes, a tag 64 printable ASCII characters, a line 32 KiB, and a grant 0 to 1,000,000
 credits. A connection has up to 16 open searches, and the collection 1,000,000 compounds.
 
-**Sharing.** Searches share one core. Each busy connection gets an equal share of it, however many
-searches it has, and they divide that among them. While a connection's requests keep coming, its
-searches get about half of its time, and the requests get the rest, saving included. So a search takes
-up to about twice as long during an import. A request that follows 100 ms with none doesn't wait for the
-searches to catch up.
+**Sharing.** Searches share one core. Each connection that's searching gets an equal share of it,
+however many searches it has, and they divide that among them. While a connection's requests keep
+coming, its searches get about half of its time, and the requests get the rest, saving included. So a
+search takes up to about twice as long during an import. A request that follows 100 ms with none
+doesn't wait for the searches to catch up.
 
 **Speed.** A million made-up compounds of 15 to 60 atoms took 510 MB, and searching all of them took 1
 to 13 seconds. The first twenty hits came within 20 ms. Rings are recognized as a graph arrives or is

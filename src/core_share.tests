@@ -19,7 +19,7 @@ fn work(connection: Int, lap: Duration, until_total: Duration) {
   var share = CoreShare()
   while Usage.total() < until_total {
     Usage.add(connection, lap)
-    _ = share.spend(lap)
+    _ = share.spend(lap, is_searching: true)
   }
 }
 
@@ -46,6 +46,20 @@ test "a connection makes up a moment that it missed, but isn't owed a long time"
   expect Usage.of(1) == owed
 }
 
+test "a connection with no searching left doesn't wait for the others" {
+  sim.set_max_delay(0s)
+  _ = tasks.all(
+    () => {
+      var share = CoreShare()
+      _ = share.spend(1ms, is_searching: true)
+      others_had = Usage.total()
+      for _ in 0..10 { _ = share.spend(1ms, is_searching: false) }
+      expect Usage.total() == others_had < 100ms
+    },
+    () => work(0, 1ms, until_total: 100ms),
+  )
+}
+
 test "a connection that's stopped while it waits in line holds nobody up" {
   sim.allow_panics(1)
   _ = tasks.isolated(
@@ -53,7 +67,7 @@ test "a connection that's stopped while it waits in line holds nobody up" {
       () => panic("stopped"),
       () => {
         var share = CoreShare()
-        _ = share.spend(1ms)
+        _ = share.spend(1ms, is_searching: true)
       },
     )
   ) catch tasks.StopReport(_) {}

@@ -65,14 +65,14 @@ pub fn handle_connection(edit connection: listener.Connection, work_limit: WorkL
         return
       }
 
-      on_core = share.end_lap().on_core
+      on_core = share.end_lap(session.has_work()).on_core
       match delay {
         some(time) => split.count_request(Cost { on_core, elapsed: max(time, on_core) })
         none => split = Split()
       }
     } else if is_searching {
       advance_searches(edit connection, edit session)
-      split.count_round(share.end_lap(), is_request_waiting: request is not none)
+      split.count_round(share.end_lap(session.has_work()), is_request_waiting: request is not none)
     }
   }
 }
