@@ -3,6 +3,7 @@ import ./fragment { Fragment }
 import ./notation
 import ./ring_model { counted }
 import ./samples
+import /test/graphs { carbon_grid, carbon_ring }
 
 fn comparison_of(fragment: Fragment, compound: Molecule) -> Comparison {
   Comparison(Frozen.of(Plan(Frozen.of(fragment))), Frozen.of(Structure(compound)))
@@ -62,8 +63,8 @@ test "a hydrogen that's drawn at a closed atom has to be there, and makes room f
 }
 
 test "a hard case is undecided at the limit" {
-  expect compare(samples.carbon_ring(21), samples.carbon_grid(6)) == :undecided
-  expect compare(samples.carbon_ring(5), samples.carbon_grid(6)) == :absent
+  expect compare(carbon_ring(21), carbon_grid(6)) == :undecided
+  expect compare(carbon_ring(5), carbon_grid(6)) == :absent
 }
 
 test "a comparison agrees with trying every map, however often it's interrupted" (seed: u32) {

@@ -4,7 +4,7 @@ import server/scenarios {
   close, power_loss, send_sigterm, set_disk_fault, start, wait, write_bytes,
 }
 import ./conversation { Client, Compounds, Request }
-import ./samples { carbon_grid, carbon_ring }
+import /test/graphs { carbon_grid, carbon_ring, chain, grid_with_diagonal }
 
 with scenarios
 
@@ -455,8 +455,8 @@ fn check_screen_in_one_step() {
 }
 
 fn check_long_chain_of_lists() {
-  add(samples.chain("C", "-", 60), "wax")
-  expect_hits(samples.chain("C|N|O", "~", 60), ["wax"])
+  add(chain("C", "-", 60), "wax")
+  expect_hits(chain("C|N|O", "~", 60), ["wax"])
 }
 
 fn restart(flags: List<Text>) {
@@ -590,7 +590,7 @@ test "a search that breaks off after every result loses no stubborn compound, an
   scenarios.run(main, settings: ["--listen", "127.0.0.1:8090"], () => {
     ring = carbon_ring(13)
     for name in ["a", "f"] { add(carbon_grid(9), name) }
-    for name in ["b", "d"] { add("{carbon_grid(5)},18-24", name) }
+    for name in ["b", "d"] { add(grid_with_diagonal(), name) }
     for name in ["c", "e"] { add(ring, name) }
 
     whole = send("chemist", "SEARCH s 9 {ring}\n")

@@ -1,4 +1,4 @@
-// Graphs for tests, and a slow, plain model of what a match is.
+// Random graphs for tests, and a slow, plain model of what a match is.
 import random
 import ./collection { Collection }
 import ./elements { Element }
@@ -24,30 +24,6 @@ pub fn random_graph(edit rng: random.Rng, max_atoms: Size) -> Molecule {
 }
 
 pub fn unmarked(graph: Molecule) -> Fragment { notation.parse_fragment(notation.write(graph)) }
-
-pub fn chain(atom: Str, bond: Str, size: Size) -> Text {
-  bonds = List.filled_by(size - 1, i => "{i}{bond}{i + 1}")
-  "{List.filled(size, atom).join(",")}/{bonds.join(",")}"
-}
-
-pub fn carbon_ring(size: Size) -> Text {
-  carbons(size, List.filled_by(size, i => "{i}-{(i + 1) % size}"))
-}
-
-// A square grid has no ring of an odd size, but it takes a long search to find that out.
-pub fn carbon_grid(side: Size) -> Text {
-  var bonds = List<Text>()
-  for i in 0..side * side {
-    if i % side > 0 { bonds.push("{i - 1}-{i}") }
-    if i >= side { bonds.push("{i - side}-{i}") }
-  }
-
-  carbons(side * side, bonds)
-}
-
-fn carbons(count: Size, bonds: [Text]) -> Text {
-  "{List.filled(count, "C").join(",")}/{bonds.join(",")}"
-}
 
 pub fn is_right_map(fragment: Molecule, compound: Molecule, atoms: [Int]) -> Bool {
   atoms.size == fragment.atoms.size

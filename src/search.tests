@@ -7,8 +7,9 @@ import ./notation
 import ./plan { Plan }
 import ./query { WorkLimit }
 import ./ring_model { counted, random_aromatic_system, random_piece, redrawn }
-import ./samples { carbon_grid, carbon_ring, collection_of }
+import ./samples { collection_of }
 import ./structure { Structure }
+import /test/graphs { carbon_grid, carbon_ring, chain, grid_with_diagonal }
 
 fn findings_of(take search: Search) -> List<Finding> {
   var findings = List<Finding>()
@@ -31,9 +32,6 @@ fn report(
     .map(finding => "{finding.name}{if finding.verdict is :unchecked { "?" } else { "" }}")
     .join(" ")
 }
-
-// A grid with one diagonal, in its last corner, has odd rings, but they aren't found at once.
-fn grid_with_diagonal() -> Text { "{carbon_grid(5)},18-24" }
 
 test "easy matches come first, then stubborn ones, and the abandoned ones last" {
   compounds: List<(Text, Text)> = [
@@ -81,7 +79,7 @@ test "findings are ordered by the turns that they take, and then by name" (seed:
   work_limit = 1 + rng.below(20_000)
   compounds = List.filled_by(6, i => {
     corner = 5 * rng.below(4) + rng.below(4)
-    ("{i}", "{carbon_grid(5)},{corner}-{corner + 6}")
+    ("{i}", grid_with_diagonal(corner))
   })
 
   var hits = List<(Int, Text)>(), unchecked = List<Text>()
@@ -190,7 +188,7 @@ fn mixed_compounds() -> List<(Text, Text)> {
     ("c", carbon_ring(13)),
     ("d-slow-miss", carbon_grid(4)),
     ("e-screened-out", "O"),
-    ("f-quick-miss", samples.chain("C", "-", 14)),
+    ("f-quick-miss", chain("C", "-", 14)),
     ("g", carbon_ring(13)),
     ("h", grid_with_diagonal()),
     ("i", carbon_grid(7)),
@@ -222,7 +220,7 @@ fn random_compound(edit rng: random.Rng) -> Text {
     0 => carbon_grid(4)
     1 => "O"
     2 | 3 => carbon_ring(13)
-    else => "{carbon_grid(5)},{corner}-{corner + 6}"
+    else => grid_with_diagonal(corner)
   }
 }
 

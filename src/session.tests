@@ -1,6 +1,7 @@
 import ./collection { Collection }
 import ./notation
-import ./samples { carbon_grid, carbon_ring, collection_of }
+import ./samples { collection_of }
+import /test/graphs { carbon_grid, carbon_ring }
 
 // The grid is hopeless for a ring of thirteen. The ring's name comes last, so a search that has
 // found it has only the grid left.

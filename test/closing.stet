@@ -4,13 +4,14 @@ import io
 import net
 import tasks
 import server/listener
-import ./driver { ask, expect_line, grid, ring, with_client }
+import ./driver { ask, expect_line, with_client }
+import ./graphs { carbon_grid, carbon_ring }
 
 fn main() {
   port = driver.server_port()
   server = driver.start_server(port)
   pid = Exec.pid(server)
-  with_client(port, client => ask(edit client, "ADD {grid(20)} a grid", "OK"))
+  with_client(port, client => ask(edit client, "ADD {carbon_grid(20)} a grid", "OK"))
 
   with_client(port, client => begin_endless_search(edit client, pid))
   expect_no_work(pid, "the client closed the connection")
@@ -37,7 +38,7 @@ fn main() {
 
 // A grid has no ring of an odd size, but it would take years to try every path.
 fn begin_endless_search(edit client: listener.Connection, pid: Int) {
-  ask(edit client, "SEARCH s 1 {ring("C", 101)}", "OK")
+  ask(edit client, "SEARCH s 1 {carbon_ring(101)}", "OK")
   if not any _ in 0..10 { is_working(pid) } { panic("the search isn't working") }
 }
 

@@ -5,6 +5,7 @@ import random
 import tasks
 import server/listener
 import ./driver { ask, read_line, with_client }
+import ./graphs { carbon_ring, crowded_chain }
 
 const cases = 24
 const attempts = 10
@@ -17,19 +18,9 @@ fn Kind.fragment(self) -> Text {
     :screened_out => "S"
     :compared => "C!,C!/0-1"
     :found => "O"
-    :stubborn => driver.ring("C", 101)
+    :stubborn => carbon_ring(101)
     :crowded => crowded_chain(10, reach: 9)
   }
-}
-
-// Each nitrogen has a bond to all of those within reach.
-fn crowded_chain(size: Size, reach: Size) -> Text {
-  var bonds = List<Text>()
-  for atom in 0..size {
-    for other in max(atom - reach, 0)..atom { bonds.push("{other}-{atom}") }
-  }
-
-  "{List.filled(size, "N").join(",")}/{bonds.join(",")}"
 }
 
 // A client sends a batch of these whenever no more than `backlog` are unanswered.

@@ -4,6 +4,7 @@ import net
 import settings
 import tasks
 import server/listener
+import ./graphs { carbon_grid }
 
 pub fn server_port() -> net.Port { settings.port("PORT") else panic("PORT isn't set") }
 
@@ -22,26 +23,6 @@ pub fn start_server(port: net.Port, work_limit: Int = 1_000_000_000_000) -> exec
 
 pub fn stop_server(take server: exec.Child) {
   if exec.stop(server, :term, 10s) is not :exited(0) { panic("the server didn't stop cleanly") }
-}
-
-pub fn ring(element: Str, size: Size) -> Text {
-  bonds = List.filled_by(size, i => "{i}-{(i + 1) % size}")
-  "{List.filled(size, element).join(",")}/{bonds.join(",")}"
-}
-
-pub fn chain(atom: Str, bond: Str, size: Size) -> Text {
-  bonds = List.filled_by(size - 1, i => "{i}{bond}{i + 1}")
-  "{List.filled(size, atom).join(",")}/{bonds.join(",")}"
-}
-
-pub fn grid(side: Size) -> Text {
-  var bonds = List<Text>()
-  for i in 0..side * side {
-    if i % side > 0 { bonds.push("{i - 1}-{i}") }
-    if i >= side { bonds.push("{i - side}-{i}") }
-  }
-
-  "{List.filled(side * side, "C").join(",")}/{bonds.join(",")}"
 }
 
 pub fn with_client<E>(port: net.Port, use: fn(edit listener.Connection) fails E) {
@@ -76,6 +57,6 @@ pub fn add_ethanols(port: net.Port, count: Size) {
 
 pub fn add_grids(port: net.Port, count: Size) {
   with_client(port, client => {
-    for i in 0..count { ask(edit client, "ADD {grid(20)} grid {i}", "OK") }
+    for i in 0..count { ask(edit client, "ADD {carbon_grid(20)} grid {i}", "OK") }
   })
 }

@@ -3,7 +3,8 @@
 import net
 import tasks
 import server/listener
-import ./driver { ask, expect_line, read_line, ring, with_client }
+import ./driver { ask, expect_line, read_line, with_client }
+import ./graphs { carbon_ring }
 
 const attempts = 5
 
@@ -111,12 +112,15 @@ fn time_stubborn_search(port: net.Port, neighbors: Size, searches_each: Size) ->
   socket = net.connect("127.0.0.1", port)
   var client = listener.wrap_outgoing(socket.id(), 30s)
   if neighbors > 0 {
-    for i in 0..searches_each { ask(edit client, "SEARCH t{i} 1000 {ring("C", 101)}", "OK") }
+    for i in 0..searches_each {
+      ask(edit client, "SEARCH t{i} 1000 {carbon_ring(101)}", "OK")
+    }
+
     return time_stubborn_search(port, neighbors - 1, searches_each)
   }
 
   began = Clock.monotonic()
-  ask(edit client, "SEARCH s 1000 {ring("C", 101)}", "OK")
+  ask(edit client, "SEARCH s 1000 {carbon_ring(101)}", "OK")
   for name in List.filled_by(60, i => "grid {i}").sorted() {
     expect_line(edit client, "UNCHECKED s {name}")
   }

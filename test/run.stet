@@ -3,7 +3,8 @@
 import net
 import tasks
 import server/listener
-import ./driver { ask, chain, expect_line, grid, read_line, ring, with_client }
+import ./driver { ask, expect_line, read_line, with_client }
+import ./graphs { carbon_grid, carbon_ring, chain, ring }
 
 const loaders = 40
 const compounds_per_loader = 500
@@ -99,15 +100,15 @@ fn check_many_marks(port: net.Port) {
 
 // A grid has no ring of an odd size, but it would take years to try every path.
 fn leave_endless_search_running(edit client: listener.Connection, port: net.Port) {
-  ask(edit client, "ADD {grid(20)} a grid", "OK")
-  ask(edit client, "ADD {ring("C", 101)} large ring", "OK")
+  ask(edit client, "ADD {carbon_grid(20)} a grid", "OK")
+  ask(edit client, "ADD {carbon_ring(101)} large ring", "OK")
   for tag in ["s", "t"] {
-    ask(edit client, "SEARCH {tag} 5 {ring("C", 101)}", "OK")
+    ask(edit client, "SEARCH {tag} 5 {carbon_ring(101)}", "OK")
     if read_hit(edit client).name != "large ring" { panic("the easy match didn't come first") }
   }
 
   // This one never gets past the grid that it names.
-  ask(edit client, "RESUME r 5 {ring("C", 101)} a grid", "OK")
+  ask(edit client, "RESUME r 5 {carbon_ring(101)} a grid", "OK")
 
   with_client(port, other => ask(edit other, "ADD O water", "OK"))
   ask(edit client, "GET water", "OK O")

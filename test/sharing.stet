@@ -2,7 +2,8 @@
 // server's time. A simulation can't show that, since work takes no time there.
 import net
 import server/listener
-import ./driver { ask, expect_line, grid, read_line, ring, with_client }
+import ./driver { ask, expect_line, read_line, with_client }
+import ./graphs { carbon_grid, carbon_ring }
 
 const burst_size = 20_000
 const small_compounds = 2_000
@@ -19,8 +20,8 @@ fn main() {
   with_client(port, client => check_line_of_lists(edit client))
 
   with_client(port, client => {
-    ask(edit client, "ADD {grid(20)} grid", "OK")
-    ask(edit client, "ADD {ring("C", 101)} zigzag ring", "OK")
+    ask(edit client, "ADD {carbon_grid(20)} grid", "OK")
+    ask(edit client, "ADD {carbon_ring(101)} zigzag ring", "OK")
     for i in 0..small_compounds { ask(edit client, "ADD O water {i}", "OK") }
   })
 
@@ -51,7 +52,7 @@ fn main() {
 fn tangles() -> List<Text> {
   chords = List.filled_by(500, i => "{2 * i}={2 * ((37 * i + 13) % 500) + 1}")
   crowded = List.filled_by(1_750, i => "{i % 250}={(i + 2 + i / 250) % 250}")
-  ["{ring("C", 1_000)},{chords.join(",")}", "{ring("C", 250)},{crowded.join(",")}"]
+  ["{carbon_ring(1_000)},{chords.join(",")}", "{carbon_ring(250)},{crowded.join(",")}"]
 }
 
 // Nothing else runs while a graph's rings are recognized, so that has to be quick. It takes about a
@@ -91,7 +92,7 @@ fn check_newcomers(port: net.Port, count: Size) {
   began = Clock.monotonic()
   socket = net.connect("127.0.0.1", port)
   var client = listener.wrap_outgoing(socket.id(), 30s)
-  ask(edit client, "SEARCH s 0 {ring("C", 99)}", "OK")
+  ask(edit client, "SEARCH s 0 {carbon_ring(99)}", "OK")
   if Clock.monotonic() - began > 3s { panic("stubborn searches held up a new client") }
 
   check_newcomers(port, count - 1)
@@ -112,7 +113,7 @@ fn expect_share(job: Job, edit client: listener.Connection, alone: Duration, sea
 // ring of an odd size, but it would take years to try every path.
 fn begin_endless_searches(edit client: listener.Connection, count: Size) {
   for tag in 0..count {
-    ask(edit client, "SEARCH {tag} 1 {ring("C", 101)}", "OK")
+    ask(edit client, "SEARCH {tag} 1 {carbon_ring(101)}", "OK")
     if not read_line(edit client).ends_with(" zigzag ring") { panic("the ring wasn't found") }
   }
 }
