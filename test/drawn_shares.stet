@@ -94,11 +94,11 @@ fn keep_busy(port: net.Port, load: Load) {
 
 // How long sixteen searches take, with as many at once as the load says.
 fn time_of(port: net.Port, load: Load) -> Duration {
-  socket = net.connect("127.0.0.1", port)
-  var client = listener.wrap_outgoing(socket.id(), 30s)
-  var total = 0s
-  for _ in 0..16 / load.searches { total += run(edit client, load) }
-  total
+  with_client(port, client => {
+    var total = 0s
+    for _ in 0..16 / load.searches { total += run(edit client, load) }
+    total
+  })
 }
 
 // Returns how long the searches took. The requests keep coming until they have ended.

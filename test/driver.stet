@@ -2,7 +2,6 @@
 import exec
 import net
 import settings
-import tasks
 import server/listener
 import ./graphs { carbon_grid }
 
@@ -25,10 +24,18 @@ pub fn stop_server(take server: exec.Child) {
   if exec.stop(server, :term, 10s) is not :exited(0) { panic("the server didn't stop cleanly") }
 }
 
-pub fn with_client<E>(port: net.Port, use: fn(edit listener.Connection) fails E) {
+// A client that stays connected until it's dropped. For just one block, use `with_client`.
+pub type Client { socket: net.Conn, pub connection: listener.Connection }
+
+pub fn Client.new(port: net.Port) -> Client {
   socket = net.connect("127.0.0.1", port)
-  var client = listener.wrap_outgoing(socket.id(), 30s)
-  use(edit client)
+  connection = listener.wrap_outgoing(socket.id(), 30s)
+  Client { socket, connection }
+}
+
+pub fn with_client<R, E>(port: net.Port, use: fn(edit listener.Connection) -> R fails E) -> R {
+  var client = Client(port)
+  use(edit client.connection)
 }
 
 pub fn ask(edit client: listener.Connection, request: Str, reply: Str) {

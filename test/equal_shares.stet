@@ -3,7 +3,7 @@
 import net
 import tasks
 import server/listener
-import ./driver { ask, expect_line, read_line, with_client }
+import ./driver { Client, ask, expect_line, read_line, with_client }
 import ./graphs { carbon_ring }
 
 const attempts = 5
@@ -35,10 +35,10 @@ fn finish_equally_often(port: net.Port, searches: [Int; 2]) -> Bool {
   start = Clock.monotonic() + 100ms
   finishes = tasks.map_index(2, f: i => {
     _ = tasks.sleep(i * 50ms)
-    socket = net.connect("127.0.0.1", port)
-    var client = listener.wrap_outgoing(socket.id(), 30s)
-    _ = tasks.sleep(start - Clock.monotonic())
-    repeat_searches(edit client, searches[i], until: start + 5s)
+    with_client(port, client => {
+      _ = tasks.sleep(start - Clock.monotonic())
+      repeat_searches(edit client, searches[i], until: start + 5s)
+    })
   })
 
   // A connection's searches end together. Counting up to such a moment leaves out no work that's
@@ -72,16 +72,15 @@ fn repeat_searches(
 
 fn keeps_pace_during_import(port: net.Port, attempt: Int) -> Bool {
   additions = List.filled_by(30_000, i => "ADD O water {30_000 * attempt + i}\n")
-  alone = time_search_before(port, [])
-  during = time_search_before(port, additions)
+  alone = with_client(port, client => time_search_before(edit client, []))
+  during = with_client(port, client => time_search_before(edit client, additions))
   Log.line("a search took {alone} alone, and {during} during an import")
   during <= 3 * alone
 }
 
 // Returns how long DONE took to come. Each request has to get OK.
-fn time_search_before(port: net.Port, requests: [Text]) -> Duration {
-  socket = net.connect("127.0.0.1", port)
-  var client = listener.wrap_outgoing(socket.id(), 30s)
+fn time_search_before(edit client: listener.Connection, requests: [Text]) -> Duration {
+  socket = client.socket
   lines = "SEARCH s 20 C!,C!/0-1\n{requests.join("")}"
   began = Clock.monotonic()
   var done: MonotonicTime? = none
@@ -102,23 +101,25 @@ fn time_search_before(port: net.Port, requests: [Text]) -> Duration {
 }
 
 fn is_as_fast_beside_many_searches(port: net.Port) -> Bool {
-  beside_few = time_stubborn_search(port, neighbors: 4, searches_each: 1)
-  beside_many = time_stubborn_search(port, neighbors: 4, searches_each: 16)
+  beside_few = time_beside_neighbors(port, searches_each: 1)
+  beside_many = time_beside_neighbors(port, searches_each: 16)
   Log.line("a stubborn search took {beside_few} beside 4 others, and {beside_many} beside 64")
   is_within_15_percent(beside_few.micros(), beside_many.micros())
 }
 
-fn time_stubborn_search(port: net.Port, neighbors: Size, searches_each: Size) -> Duration {
-  socket = net.connect("127.0.0.1", port)
-  var client = listener.wrap_outgoing(socket.id(), 30s)
-  if neighbors > 0 {
+fn time_beside_neighbors(port: net.Port, searches_each: Size) -> Duration {
+  // They stay connected, and so keep searching, until this returns.
+  var neighbors = List.filled_by(4, _ => Client(port))
+  for edit neighbor in neighbors {
     for i in 0..searches_each {
-      ask(edit client, "SEARCH t{i} 1000 {carbon_ring(101)}", "OK")
+      ask(edit neighbor.connection, "SEARCH t{i} 1000 {carbon_ring(101)}", "OK")
     }
-
-    return time_stubborn_search(port, neighbors - 1, searches_each)
   }
 
+  with_client(port, client => time_stubborn_search(edit client))
+}
+
+fn time_stubborn_search(edit client: listener.Connection) -> Duration {
   began = Clock.monotonic()
   ask(edit client, "SEARCH s 1000 {carbon_ring(101)}", "OK")
   for name in List.filled_by(60, i => "grid {i}").sorted() {

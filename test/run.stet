@@ -17,11 +17,10 @@ fn main() {
   check_resuming(port)
   check_largest_graph(port)
 
-  socket = net.connect("127.0.0.1", port)
-  var client = listener.wrap_outgoing(socket.id(), 30s)
-  leave_endless_search_running(edit client, port)
+  var client = driver.Client(port)
+  leave_endless_search_running(edit client.connection, port)
   driver.stop_server(server)
-  expect_line(edit client, "BYE shutdown")
+  expect_line(edit client.connection, "BYE shutdown")
 }
 
 // Many clients fill the collection at once, and then several page through it at once.

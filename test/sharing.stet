@@ -2,7 +2,7 @@
 // server's time. A simulation can't show that, since work takes no time there.
 import net
 import server/listener
-import ./driver { ask, expect_line, read_line, with_client }
+import ./driver { Client, ask, expect_line, read_line, with_client }
 import ./graphs { carbon_grid, carbon_ring }
 
 const burst_size = 20_000
@@ -87,16 +87,16 @@ fn time_to_take_in(edit client: listener.Connection, fragment: Str) -> Duration 
 
 // One client after another connects, and leaves a stubborn search running.
 fn check_newcomers(port: net.Port, count: Size) {
-  if count == 0 { return }
+  var clients = List<Client>()
+  for _ in 0..count {
+    began = Clock.monotonic()
+    var client = Client(port)
+    ask(edit client.connection, "SEARCH s 0 {carbon_ring(99)}", "OK")
+    if Clock.monotonic() - began > 3s { panic("stubborn searches held up a new client") }
+    clients.push(client)
+  }
 
-  began = Clock.monotonic()
-  socket = net.connect("127.0.0.1", port)
-  var client = listener.wrap_outgoing(socket.id(), 30s)
-  ask(edit client, "SEARCH s 0 {carbon_ring(99)}", "OK")
-  if Clock.monotonic() - began > 3s { panic("stubborn searches held up a new client") }
-
-  check_newcomers(port, count - 1)
-  ask(edit client, "CANCEL s", "OK")
+  for edit client in clients { ask(edit client.connection, "CANCEL s", "OK") }
 }
 
 // With an equal share, a job takes as long again for each search beside it. The margin and the
