@@ -304,9 +304,9 @@ client may be sent in src/transcript.stet.
 - That the connection's loop answers every request and keeps giving its searches turns. Random
   conversations are checked line by line against a model (src/conversation.tests).
 - That stubborn searches don't hold up requests, other connections or new clients, and that a tangled
-  graph's rings are recognized quickly. test/sharing.stet times those on the built server.
+  graph's rings are recognized quickly. test/stays_responsive.stet times those on the built server.
 - That connections get equal shares of the core, and that searches get half of their connection's
-  time. test/equal_shares.stet and test/drawn_shares.stet time those on the built server.
+  time. test/lone_search_keeps_pace.stet and test/random_workloads.stet time those on the built server.
 - That a fragment's atoms are tried in a good order. Any order gives right hits, but a poor one
   would leave more compounds unchecked.
 - That the screen's counts discard all that they should. Random fragments with marks are checked

@@ -52,6 +52,16 @@ pub fn expect_line(edit client: listener.Connection, expected: Str) {
   if line != expected { panic("expected {expected}, but got {line}") }
 }
 
+// A timing can go wrong on a busy machine, so it has to pass only one of its attempts.
+pub fn expect_timing<E>(rule: Str, attempts: Size = 10, passes: fn(Int) -> Bool fails E) {
+  for attempt in 0..attempts {
+    if passes(attempt) { return }
+  }
+
+  Log.line("expected that {rule}")
+  panic("a timing failed every attempt")
+}
+
 pub fn add_ethanols(port: net.Port, count: Size) {
   requests = List.filled_by(count, i => "ADD C,C,O/0-1,1-2 ethanol {i}\n")
   with_client(port, client => {

@@ -1,11 +1,12 @@
-// Times searches of 100,000 compounds on the built server, beside other work. Each timing may be
-// repeated, to allow for a busy machine.
+// Checks that one search of 100,000 compounds keeps its pace on the built server, beside
+// connections that have many searches, and during an import on its own connection.
 import net
 import tasks
 import server/listener
-import ./driver { Client, ask, expect_line, read_line, with_client }
+import ./driver { Client, ask, expect_line, expect_timing, read_line, with_client }
 import ./graphs { carbon_ring }
 
+// Each timing takes seconds, so it gets fewer than usual.
 const attempts = 5
 
 fn main() {
@@ -13,19 +14,19 @@ fn main() {
   server = driver.start_server(port, work_limit: 1_000_000)
   driver.add_ethanols(port, 100_000)
   for searches in [[1, 16], [16, 1], [1, 4], [1, 1]] {
-    if not any _ in 0..attempts { finish_equally_often(port, searches) } {
-      panic("two connections got unequal shares")
-    }
+    expect_timing("two connections get equal shares", attempts, _ => {
+      finish_equally_often(port, searches)
+    })
   }
 
-  if not any attempt in 0..attempts { keeps_pace_during_import(port, attempt) } {
-    panic("an import starved a search on its own connection")
-  }
+  expect_timing("a search keeps its pace during an import", attempts, attempt => {
+    keeps_pace_during_import(port, attempt)
+  })
 
   driver.add_grids(port, 60)
-  if not any _ in 0..attempts { is_as_fast_beside_many_searches(port) } {
-    panic("a stubborn search's share depended on how many searches the others had")
-  }
+  expect_timing("a stubborn search is as fast however many the others have", attempts, _ => {
+    is_as_fast_beside_many_searches(port)
+  })
 
   driver.stop_server(server)
 }

@@ -2,7 +2,7 @@
 // server's time. A simulation can't show that, since work takes no time there.
 import net
 import server/listener
-import ./driver { Client, ask, expect_line, read_line, with_client }
+import ./driver { Client, ask, expect_line, expect_timing, read_line, with_client }
 import ./graphs { carbon_grid, carbon_ring }
 
 const burst_size = 20_000
@@ -56,11 +56,11 @@ fn tangles() -> List<Text> {
 }
 
 // Nothing else runs while a graph's rings are recognized, so that has to be quick. It takes about a
-// millisecond, and the margin and the repeats allow for a busy machine.
+// millisecond, and the margin allows for a busy machine.
 fn check_tangle(edit client: listener.Connection, graph: Str) {
-  if every _ in 0..10 { time_to_take_in(edit client, graph) > 100ms } {
-    panic("a tangled graph held up the server")
-  }
+  expect_timing("a tangled graph is taken in quickly", _ => {
+    time_to_take_in(edit client, graph) <= 100ms
+  })
 
   ask(edit client, "ADD {graph} tangle", "OK")
   ask(edit client, "SEARCH s 1 C,C/0=1", "OK")
@@ -72,9 +72,9 @@ fn check_tangle(edit client: listener.Connection, graph: Str) {
 // These nearly fill a line, with the symbols that take longest to look up.
 fn check_line_of_lists(edit client: listener.Connection) {
   fragment = List.filled(1_000, "Og|Ts|Lv|Mc|Fl|Nh|Cn|Rg|Ds|Mt!").join(",")
-  if every _ in 0..10 { time_to_take_in(edit client, fragment) > 100ms } {
-    panic("a line of lists held up the server")
-  }
+  expect_timing("a line of lists is taken in quickly", _ => {
+    time_to_take_in(edit client, fragment) <= 100ms
+  })
 }
 
 // The collection is empty, so the search itself takes no time.
@@ -99,14 +99,12 @@ fn check_newcomers(port: net.Port, count: Size) {
   for edit client in clients { ask(edit client.connection, "CANCEL s", "OK") }
 }
 
-// With an equal share, a job takes as long again for each search beside it. The margin and the
-// repeats allow for a busy machine.
+// With an equal share, a job takes as long again for each search beside it. The margin allows for
+// a busy machine.
 fn expect_share(job: Job, edit client: listener.Connection, alone: Duration, searches: Size) {
   limit = alone * (searches + 1) * 5 + 50ms
-  if any _ in 0..10 { time_of(job, edit client) <= limit } { return }
-
-  Log.line("{job.name} took {alone} alone, and over {limit} beside {searches} searches")
-  panic("stubborn searches held up other work")
+  rule = "{job.name}, which took {alone} alone, take at most {limit} beside {searches} searches"
+  expect_timing(rule, _ => time_of(job, edit client) <= limit)
 }
 
 // The ring's name comes last, so a search that has found it has only the grid left. A grid has no

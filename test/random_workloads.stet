@@ -1,14 +1,13 @@
 // Draws mixes of work for the built server, and checks that a connection's searches take as long as
-// they should with their share of its time. The margin and the repeats allow for a busy machine.
+// they should with their share of its time. The margins allow for a busy machine.
 import net
 import random
 import tasks
 import server/listener
-import ./driver { ask, read_line, with_client }
+import ./driver { ask, expect_timing, read_line, with_client }
 import ./graphs { carbon_ring, crowded_chain }
 
 const cases = 24
-const attempts = 10
 
 // Their rounds take very different times.
 type Kind = screened_out | compared | found | stubborn | crowded
@@ -47,9 +46,9 @@ fn main() {
       draw_load(edit rng, if rng.chance(0.25) { :lookups } else { none })
     })
 
-    if not any _ in 0..attempts { gets_its_share(port, mine, others) } {
-      panic("a connection's searches didn't get their share")
-    }
+    expect_timing("a connection's searches get their share", _ => {
+      gets_its_share(port, mine, others)
+    })
   }
 
   driver.stop_server(server)
