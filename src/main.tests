@@ -4,18 +4,10 @@ import server/scenarios {
   close, power_loss, send_sigterm, set_disk_fault, start, wait, write_bytes,
 }
 import ./conversation { Client, Compounds, Request }
+import ./scenes/helpers { add, add_four_compounds, expect_hits, restart, search, send, with_server }
 import /test/graphs { carbon_grid, carbon_ring, chain, grid_with_diagonal }
 
 with scenarios
-
-fn with_server(scenario: fn()) {
-  scenarios.run(main, settings: ["--listen", "127.0.0.1:8090", "--work-limit", "20000"], scenario)
-}
-
-// Sends text on the named connection, which stays open, and returns what arrives.
-fn send(connection: Str, text: Str) -> Text {
-  write_bytes(connection, text, 1s).bytes().utf8_lossy()
-}
 
 test "a compound that was added survives a power failure" {
   with_server(() => {
@@ -169,17 +161,6 @@ test "a compound that doesn't fit on the disk isn't added" {
 
 // ## Searches
 
-fn add_four_compounds() {
-  for compound in [
-    "C,C,O,O/0-1,1=2,1-3 acetic acid",
-    "C,C,C,O/0-1,1-2,1=3 acetone",
-    "C,C,O/0-1,1-2 ethanol",
-    "O,C,O/0=1,1-2 formic acid",
-  ] {
-    expect send("curator", "ADD {compound}\n") == "OK\n"
-  }
-}
-
 test "hits arrive a screenful at a time" {
   with_server(() => {
     add_four_compounds()
@@ -263,21 +244,6 @@ const coumarins: List<Text> = [
 const all_catechols: List<Text> = ["catechol a", "catechol b", "catechol c"]
 const all_coumarins: List<Text> = ["coumarin a", "coumarin b", "coumarin c"]
 
-fn add(graph: Str, name: Str) { expect send("curator", "ADD {graph} {name}\n") == "OK\n" }
-
-// Expects a hit for just these names, and nothing unchecked. If `places` has any, each hit's atoms
-// have to be one of them.
-fn expect_hits(fragment: Str, names: List<Text>, places: List<Text> = []) {
-  lines = send("chemist", "SEARCH s 99 {fragment}\n").lines()
-  expect lines.first() == "OK" and lines.last() == "DONE s {names.size} 0"
-  expect lines.size == names.size + 2
-  for i, name in names {
-    atoms = lines[i + 1].words().get(2) else ""
-    expect lines[i + 1] == "HIT s {atoms} {name}"
-    expect places.is_empty() or places.any(place => place == atoms)
-  }
-}
-
 fn check_catechols() {
   for i, graph in catechols {
     expect_hits(graph, all_catechols, ["0,1,2,3,4,5,6,7", "1,0,5,4,3,2,7,6"])
@@ -290,9 +256,7 @@ test "each drawing of catechol finds them all, and each is kept as it was drawn"
     for i, graph in catechols { add(graph, all_catechols[i]) }
     check_catechols()
 
-    send_sigterm()
-    close("chemist")
-    start([])
+    restart()
     check_catechols()
   })
 }
@@ -337,9 +301,9 @@ test "the bonds along an aromatic ring count as aromatic, and all others as they
 const first_release_files = embed "../test/first_release/"
 
 test "a compound that the first release saved is found by another drawing" {
-  scenarios.run(main, autostart: false, settings: ["--listen", "127.0.0.1:8090"], () => {
-    for (name, contents) in first_release_files { scenarios.write_file("data/{name}", contents) }
-    start([])
+  paths = first_release_files.map(((name, _)) => "data/{name}")
+  files = List.filled_by(paths.size, i => (paths[i][..], first_release_files[i].1[..]))
+  with_server(flags: [], files: files, () => {
     expect send("chemist", "GET catechol a\n") == "OK {catechols[0]}\n"
     expect_hits(catechols[1], ["catechol a"], ["0,1,2,3,4,5,6,7", "1,0,5,4,3,2,7,6"])
   })
@@ -347,31 +311,20 @@ test "a compound that the first release saved is found by another drawing" {
 
 // ## Marks
 
-// Expects just these hits, each with its atoms and its name, and nothing unchecked.
-fn expect_places(fragment: Str, hits: List<Text>) {
-  lines = hits.map(hit => "HIT s {hit}\n").join("")
-  expect send("chemist", "SEARCH s 99 {fragment}\n") == "OK\n{lines}DONE s {hits.size} 0\n"
-}
-
-fn expect_unchecked(fragment: Str, names: List<Text>) {
-  lines = names.map(name => "UNCHECKED s {name}\n").join("")
-  expect send("chemist", "SEARCH s 99 {fragment}\n") == "OK\n{lines}DONE s 0 {names.size}\n"
-}
-
 fn check_phenols() {
   add("C,C,C,C,C,C,O,C/0:1,0:5,0-6,1:2,2:3,3:4,4:5,6-7", "anisole")
   add("C,C,C,C,C,C,O,C,O/0:1,0:5,0-6,1:2,1-8,2:3,3:4,4:5,6-7", "guaiacol")
   add("C,C,C,C,C,C,O/0=1,0-5,0-6,1-2,2=3,3-4,4=5", "phenol")
   add("C,C,C,C,C,C,O,H/0:1,0:5,0-6,1:2,2:3,3:4,4:5,6-7", "phenol with H")
 
-  expect_places("C,O!/0-1", ["1,8 guaiacol", "0,6 phenol", "0,6 phenol with H"])
+  expect search("C,O!/0-1") == ["HIT s 1,8 guaiacol", "HIT s 0,6 phenol", "HIT s 0,6 phenol with H"]
   for free_phenol in [
     "C,C,C,C,C,C,O!/0-1,0=5,0-6,1=2,2-3,3=4,4-5", "C,C,C,C,C,C,O!/0:1,0:5,0-6,1:2,2:3,3:4,4:5",
   ] {
     expect_hits(free_phenol, ["guaiacol", "phenol", "phenol with H"])
   }
 
-  expect_places("C,O!,H/0-1,1-2", ["0,6,7 phenol with H"])
+  expect search("C,O!,H/0-1,1-2") == ["HIT s 0,6,7 phenol with H"]
   expect_hits("*,O,*/0-1,1-2", ["anisole", "guaiacol"])
 }
 
@@ -382,9 +335,10 @@ fn check_carbonyls() {
   add("C,C,O,C/0-1,1=2,1-3", "acetone")
   add("C,C,O,O,C/0-1,1=2,1-3,3-4", "methyl acetate")
 
-  expect_places("C,C!,O/0-1,1=2", ["0,1,2 acetaldehyde"])
-  expect_places("O,C,O!/0=1,1-2", ["2,1,3 acetic acid"])
-  expect_places("O,C,N|O/0=1,1-2", ["2,1,3 acetamide", "2,1,3 acetic acid", "2,1,3 methyl acetate"])
+  expect search("C,C!,O/0-1,1=2") == ["HIT s 0,1,2 acetaldehyde"]
+  expect search("O,C,O!/0=1,1-2") == ["HIT s 2,1,3 acetic acid"]
+  expect search("O,C,N|O/0=1,1-2")
+    == ["HIT s 2,1,3 acetamide", "HIT s 2,1,3 acetic acid", "HIT s 2,1,3 methyl acetate"]
   expect_hits("O,C,N|O!/0=1,1-2", ["acetamide", "acetic acid"])
 }
 
@@ -395,14 +349,15 @@ fn check_closed_chains() {
 
   expect_hits("C!,C!,C!/0-1,1-2", ["propane"])
   expect_hits("C,C!,C/0-1,1-2", ["cyclopropane", "propane"])
-  expect_places("*!", ["0 water"])
+  expect search("*!") == ["HIT s 0 water"]
 }
 
 fn check_bonds_of_any_kind() {
   add("C,C,C,C,C,C,C,C,C,O,O/0=1,0-5,0-9,1-2,2=3,3-4,4=5,5-6,6=7,7-8,8-9,8=10", "coumarin")
   add("C,C,C,C,C,C/0=1,0-5,1-2,2-3,3-4,4-5", "cyclohexene")
 
-  expect_places("O,C,O/0~1,1=2", ["3,1,2 acetic acid", "9,8,10 coumarin", "3,1,2 methyl acetate"])
+  expect search("O,C,O/0~1,1=2")
+    == ["HIT s 3,1,2 acetic acid", "HIT s 9,8,10 coumarin", "HIT s 3,1,2 methyl acetate"]
   expect_hits("C,C,C,C,C,C/0~1,0-5,1-2,2-3,3-4,4-5", ["cyclohexene"])
   expect_hits("C,C,C/0~1,0~2,1~2", ["cyclopropane"])
 }
@@ -447,11 +402,17 @@ fn check_refused_marks() {
 }
 
 fn check_screen_in_one_step() {
-  expect_unchecked("S,*/0~1", ["thiophene"])
-  expect_unchecked("N|S,*/0~1", ["acetamide", "pyridine", "thiophene"])
-  expect_unchecked("*,C,O!/0~1,1=2", [
-    "acetaldehyde", "acetamide", "acetic acid", "acetone", "coumarin", "methyl acetate",
-  ])
+  expect search("S,*/0~1") == ["UNCHECKED s thiophene"]
+  expect search("N|S,*/0~1")
+    == ["UNCHECKED s acetamide", "UNCHECKED s pyridine", "UNCHECKED s thiophene"]
+  expect search("*,C,O!/0~1,1=2") == [
+    "UNCHECKED s acetaldehyde",
+    "UNCHECKED s acetamide",
+    "UNCHECKED s acetic acid",
+    "UNCHECKED s acetone",
+    "UNCHECKED s coumarin",
+    "UNCHECKED s methyl acetate",
+  ]
 }
 
 fn check_long_chain_of_lists() {
@@ -459,15 +420,9 @@ fn check_long_chain_of_lists() {
   expect_hits(chain("C|N|O", "~", 60), ["wax"])
 }
 
-fn restart(flags: List<Text>) {
-  send_sigterm()
-  close("chemist")
-  start(["--listen", "127.0.0.1:8090"] + flags)
-}
-
 // Each part searches what the earlier ones added, as well as its own compounds.
 test "a fragment's marks find a class of compounds, and nothing else" {
-  scenarios.run(main, settings: ["--listen", "127.0.0.1:8090"], () => {
+  with_server(flags: [], () => {
     check_phenols()
     check_carbonyls()
     check_closed_chains()
@@ -475,11 +430,10 @@ test "a fragment's marks find a class of compounds, and nothing else" {
     check_marks_in_rings()
     check_refused_marks()
 
-    close("curator")
-    restart(["--work-limit", "1"])
+    restart(flags: ["--work-limit", "1"])
     check_screen_in_one_step()
 
-    restart([])
+    restart(flags: [])
     check_long_chain_of_lists()
   })
 }
@@ -572,22 +526,22 @@ fn check_refusals_and_tag() {
 }
 
 test "a search is picked up where it broke off, on any connection and after a restart" {
-  scenarios.run(main, settings: ["--listen", "127.0.0.1:8090"], () => {
+  with_server(flags: [], () => {
     check_resuming_on_new_connection()
     check_resuming_at_any_name()
 
-    restart([])
+    restart(flags: [])
     check_resuming_after_changes()
     check_refusals_and_tag()
 
-    restart(["--work-limit", "1"])
+    restart(flags: ["--work-limit", "1"])
     expect send("chemist", "RESUME h 9 S,*/0~1 ethanol\n")
       == "OK\nUNCHECKED h thiophene\nDONE h 0 1\n"
   })
 }
 
 test "a search that breaks off after every result loses no stubborn compound, and repeats none" {
-  scenarios.run(main, settings: ["--listen", "127.0.0.1:8090"], () => {
+  with_server(flags: [], () => {
     ring = carbon_ring(13)
     for name in ["a", "f"] { add(carbon_grid(9), name) }
     for name in ["b", "d"] { add(grid_with_diagonal(), name) }
@@ -683,7 +637,7 @@ fn begin_long_search(connection: Str, then: Str = "") {
 }
 
 test "a client isn't idle while its search is working" {
-  scenarios.run(main, settings: ["--listen", "127.0.0.1:8090", "--idle-timeout", "10s"], () => {
+  with_server(flags: ["--idle-timeout", "10s"], () => {
     begin_long_search("a")
     wait(30s)
     expect send("a", "").lines().last() == "DONE s 300 0"
@@ -772,8 +726,7 @@ type Turns = List<Turn> where it.size <= 12
 // A burst is sent all at once. The compounds that match nothing make a search last for several
 // rounds, so that a grant or a CANCEL can reach one that's still working.
 fn check_conversation(turns: [Turn]) {
-  settings = ["--listen", "127.0.0.1:8090", "--work-limit", "{conversation.work_limit}"]
-  scenarios.run(main, settings: settings.map(setting => setting[..]), () => {
+  with_server(flags: ["--work-limit", "{conversation.work_limit}"], () => {
     sulfur = List.filled(30, "S").join(",")
     padding = List.filled_by(140, i => "ADD {sulfur} {if i < 70 { "f" } else { "p" }}{i}\n")
     for group in padding.chunks(35) { expect send("curator", group.join("")) == "OK\n".repeat(35) }
