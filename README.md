@@ -302,7 +302,7 @@ client may be sent in src/transcript.stet.
 - That two drawings of the same aromatic rings give the very same lines, down to each hit's atoms.
 - That `GET` shows the drawn bonds after a restart, and that the first release's data still opens.
 - That the connection's loop answers every request and keeps giving its searches turns. Random
-  conversations are checked line by line against a model (src/conversation.tests).
+  conversations are checked line by line against a model (src/scenes/conversations.tests).
 - That stubborn searches don't hold up requests, other connections or new clients, and that a tangled
   graph's rings are recognized quickly. test/stays_responsive.stet times those on the built server.
 - That connections get equal shares of the core, and that searches get half of their connection's
