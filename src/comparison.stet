@@ -2,7 +2,7 @@
 // stopped after any step, and resumed later.
 part proofs/comparison
 
-import ./backtracking { is_worth_trying, needs_more_than, next_to_try, position_after }
+import ./backtracking { needs_more_than, next_to_try, position_after }
 import ./fragment { is_match }
 import ./molecule { Link, Molecule }
 import ./plan { Plan, Slot, unfilled_means_absent }
@@ -48,7 +48,7 @@ pub fn Comparison.run_until(edit self, step_limit: Size) -> Progress {
   links = @compound.counted.links()
   var is_taken = List.filled(links.size, false)
   for done, atom in @placed {
-    invariant is_taken.size == links.size and marks(is_taken, @placed[..done])
+    invariant is_taken.size == links.size and agrees_with(is_taken, @placed[..done])
 
     is_taken[atom] = true
   }
@@ -57,7 +57,7 @@ pub fn Comparison.run_until(edit self, step_limit: Size) -> Progress {
     // What's placed so far is right, and no way to fill the slots has been passed over.
     invariant @plan.allows(@compound.counted, @placed)
       and misses_nothing(@plan.value, @compound.counted, @placed, @untried_from)
-    invariant is_taken.size == links.size and marks(is_taken, @placed)
+    invariant is_taken.size == links.size and agrees_with(is_taken, @placed)
     invariant is_reached_in(@steps, @plan.value, @compound.counted, @placed, @untried_from)
       and not position_after(@plan.value, @compound.counted, @steps).is_exhausted
 
@@ -152,7 +152,7 @@ spec fn is_reached_in(
 }
 
 // Whether `is_taken` is true of just the atoms in `placed`.
-spec fn marks(is_taken: [Bool], placed: [Int]) -> Bool {
+spec fn agrees_with(is_taken: [Bool], placed: [Int]) -> Bool {
   every atom, taken in is_taken { taken == placed.has(atom) }
 }
 

@@ -48,6 +48,8 @@ fn parse_bond(word: Str) -> Bond {
 }
 
 fn parse_drawn_bond(word: Str) -> DrawnBond {
+  // `parse_bond` knows only a compound's kinds of bond. So a `~` is read as a `-`, to have its
+  // atoms checked like any other bond's, and that kind is then ignored.
   bond = parse_bond(word.replace("~", "-"))
   choice: KindChoice = if word.has('~') { :any_kind } else { :only(bond.kind) }
   DrawnBond { low: bond.low, high: bond.high, choice }

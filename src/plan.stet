@@ -1,5 +1,5 @@
 // The order in which a fragment's atoms are placed on a compound, and what each of them needs.
-import ./counting
+import ./proofs/counting
 import ./elements { Element, carbon }
 import ./fragment {
   Atom, ElementChoice, Fragment, KindChoice, are_joined, has_all_drawn, has_nothing_more, is_match,

@@ -106,31 +106,31 @@ pub spec fn Query.may_follow(self, earlier: [Name], name: Name) -> Bool {
 
 // ## The order of results, and where a search resumes in it
 
-// How many steps a compound has had before its last turn. That's 0 if it's easy, and the work limit
-// if it's unchecked.
-pub spec fn Query.delay(self, name: Name) -> Int { @delay_from(name, 0) }
+// Results come in order of rank, and then of name. A compound's rank is how many steps it has had
+// before its last turn. That's 0 if it's easy, and the work limit if it's unchecked.
+pub spec fn Query.rank(self, name: Name) -> Int { @rank_from(name, 0) }
 
-pub spec fn Query.delay_from(self, name: Name, steps: Int) -> Int {
+pub spec fn Query.rank_from(self, name: Name, steps: Int) -> Int {
   claim steps <= result <= max(steps, @work_limit)
   decreases max(@work_limit - steps, 0)
 
   next = min(steps + steps_per_turn, @work_limit)
-  if steps < @work_limit and @outlasts(name, next) { @delay_from(name, next) } else { steps }
+  if steps < @work_limit and @outlasts(name, next) { @rank_from(name, next) } else { steps }
 }
 
 pub spec fn Query.comes_before(self, one: Name, other: Name) -> Bool {
-  @delay(one) < @delay(other) or (@delay(one) == @delay(other) and one < other)
+  @rank(one) < @rank(other) or (@rank(one) == @rank(other) and one < other)
 }
 
 // A name that the search doesn't list marks a place among the easy hits.
-pub spec fn Query.resuming_delay(self) -> Int {
-  if @resumes_after is some(last) and not @is_ruled_out(last) { @delay(last) } else { 0 }
+pub spec fn Query.resuming_rank(self) -> Int {
+  if @resumes_after is some(last) and not @is_ruled_out(last) { @rank(last) } else { 0 }
 }
 
 // Whether the compound's place is at or before the one where the search broke off.
 pub spec fn Query.is_past(self, name: Name) -> Bool {
   @resumes_after is some(last)
-    and (@delay(name) < @resuming_delay() or (@delay(name) == @resuming_delay() and name <= last))
+    and (@rank(name) < @resuming_rank() or (@rank(name) == @resuming_rank() and name <= last))
 }
 
 pub spec fn Query.is_owed(self, name: Name) -> Bool {
@@ -159,10 +159,10 @@ pub proof fn loses_and_repeats_nothing(broken: Query, earlier: [Name], last: Nam
     resumed.is_owed(name) == (broken.is_owed(name) and not (earlier + [last]).has(name))
   }
 
-  claim every name: Name { resumed.delay(name) == broken.delay(name) }
+  claim every name: Name { resumed.rank(name) == broken.rank(name) }
 
-  prove every name: Name { resumed.delay(name) == broken.delay(name) } by {
-    have_same_delay(broken, resumed, name, 0)
+  prove every name: Name { resumed.rank(name) == broken.rank(name) } by {
+    have_same_rank(broken, resumed, name, 0)
   }
 }
 
@@ -172,12 +172,12 @@ spec fn are_alike(one: Query, other: Query) -> Bool {
   }
 }
 
-proof fn have_same_delay(one: Query, other: Query, name: Name, steps: Int) {
+proof fn have_same_rank(one: Query, other: Query, name: Name, steps: Int) {
   require are_alike(one, other)
-  claim one.delay_from(name, steps) == other.delay_from(name, steps)
+  claim one.rank_from(name, steps) == other.rank_from(name, steps)
   decreases max(one.work_limit - steps, 0)
 
   if steps < one.work_limit {
-    have_same_delay(one, other, name, min(steps + steps_per_turn, one.work_limit))
+    have_same_rank(one, other, name, min(steps + steps_per_turn, one.work_limit))
   }
 }

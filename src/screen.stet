@@ -1,7 +1,7 @@
 // The quick screen, which rules a compound out if it has too few atoms in all or of some element,
 // too few bonds of some type, or no element of one of the fragment's lists.
 import bitset { BitSet }
-import ./counting
+import ./proofs/counting
 import ./elements { Element }
 import ./fragment { Fragment, is_match }
 import ./molecule { Bond, BondKind, Molecule }

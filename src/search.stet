@@ -22,8 +22,8 @@ data Candidate { name: Name, comparison: Comparison }
 pub type Search {
   pub readonly query: Query,
   pub readonly effort: Size = 0,  // What its turns have cost so far, in steps.
-  named: Candidate? = none,       // A resumed search finishes this first, to learn `named_delay`.
-  named_delay: Size = 0,          // How many steps the named compound had had before its last turn.
+  named: Candidate? = none,       // A resumed search finishes this first, to learn `named_rank`.
+  named_rank: Size = 0,           // How many steps the named compound had had before its last turn.
   sweep: Sweep,
   has_begun_all: Bool = false,
   undecided: Deque<Candidate> = Deque(),  // The first of these gets the next turn.
@@ -67,7 +67,7 @@ pub type Search {
   claim if @named is some(named) {
     @query.resumes_after == named.name
       and is_under_way(@query, named)
-      and @named_delay == 0
+      and @named_rank == 0
       and @sweep.highest == named.name
       and @sweep.lowest == named.name
       and not @sweep.is_going_back
@@ -76,24 +76,24 @@ pub type Search {
       and @abandoned.is_empty()
       and @reported == []
   } else {
-    @named_delay == @query.resuming_delay()
+    @named_rank == @query.resuming_rank()
   }
 
   // It goes back only before the named compound, and every compound that it abandons is owed.
   claim if @sweep.lowest is some(lowest) {
-    @query.resumes_after is some(last) and lowest <= last and @named_delay < @query.work_limit
+    @query.resumes_after is some(last) and lowest <= last and @named_rank < @query.work_limit
   }
 
   claim if @query.resumes_after is some(last) {
     @sweep.highest is some(highest) and highest >= last
   }
 
-  claim if @query.resumes_after is some(last) and @named_delay == @query.work_limit {
+  claim if @query.resumes_after is some(last) and @named_rank == @query.work_limit {
     every candidate in @undecided.items() { candidate.name > last }
   }
 
   claim every name in @abandoned.items() {
-    @query.is_owed(name) and @query.delay(name) == @query.work_limit
+    @query.is_owed(name) and @query.rank(name) == @query.work_limit
   }
 
   // The undecided wait in order of their steps and then their names, at most one round apart.
@@ -133,7 +133,7 @@ spec fn is_under_way(query: Query, candidate: Candidate) -> Bool {
     and query.outlasts(name, comparison.steps)
     and comparison.steps < query.work_limit
     and comparison.steps % steps_per_turn == 0
-    and query.delay(name) == query.delay_from(name, comparison.steps)
+    and query.rank(name) == query.rank_from(name, comparison.steps)
 }
 
 spec fn takes_turn_before(one: Candidate, other: Candidate) -> Bool {
@@ -233,18 +233,17 @@ pub fn Search.take_turn(edit self) -> Finding? {
   steps_before = comparison.steps
   prove is_under_way(@query, candidate)
   prove if @query.resumes_after is some(last) {
-    @named_delay < @query.work_limit
-      or (@named_delay == @query.work_limit and candidate.name > last)
+    @named_rank < @query.work_limit or (@named_rank == @query.work_limit and candidate.name > last)
   }
 
   match compare(edit comparison, @query.work_limit, edit @effort) {
     :found(atoms) => {
       proof @query.stays_decided(candidate.name, comparison.steps)
-      prove @query.delay(candidate.name) == steps_before
+      prove @query.rank(candidate.name) == steps_before
 
       // The search that broke off had sent the hits up to the named one.
       if @query.resumes_after is some(last)
-          and (steps_before, candidate.name[..]) <= (@named_delay, last[..]) {
+          and (steps_before, candidate.name[..]) <= (@named_rank, last[..]) {
         return none
       }
 
@@ -276,7 +275,7 @@ pub fn Search.take_turn(edit self) -> Finding? {
       proof @query.stays_decided(candidate.name, comparison.steps)
     }
     :undecided if comparison.steps >= @query.work_limit => {
-      prove @query.delay(candidate.name) == @query.work_limit
+      prove @query.rank(candidate.name) == @query.work_limit
       prove @query.is_owed(candidate.name)
       if is_lowest {
         @abandoned.push_front(candidate.name)
@@ -318,7 +317,7 @@ fn Search.compare_named(edit self) {
   match compare(edit named.comparison, @query.work_limit, edit @effort) {
     :found(_) => {
       proof @query.stays_decided(named.name, named.comparison.steps)
-      @named_delay = steps_before
+      @named_rank = steps_before
     }
     :absent => {
       // It was never listed, so it only marks a place among the easy hits.
@@ -327,7 +326,7 @@ fn Search.compare_named(edit self) {
     :undecided if named.comparison.steps < @query.work_limit => return
     :undecided => {
       // It was listed as unchecked, after every hit and everything with an earlier name.
-      @named_delay = @query.work_limit
+      @named_rank = @query.work_limit
       @sweep.skip_going_back()
     }
   }

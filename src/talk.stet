@@ -14,7 +14,6 @@ import ./protocol
 import ./query { Query, WorkLimit }
 import ./session { SearchRefusal, Session }
 import ./split { Split }
-import ./transcript { Notice, as_sent }
 
 // How long a request may take to arrive.
 const request_timeout = 30s

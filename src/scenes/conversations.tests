@@ -42,12 +42,12 @@ test "each line of a conversation is one that the client is owed" (turns: Turns)
 }
 
 test "a tag that's canceled at any stage, and used again, carries nothing over" {
-  delay = List.filled(each(0..4), Request.more(:t, 1))
+  filler = List.filled(each(0..4), Request.more(:t, 1))
   check_conversation([
     :burst(:first, [:search(:t, 0, :nitrogen), :search(:u, 2, :oxygen)]),
     :burst(
       :first,
-      [Request.search(:s, 2, :oxygen)] + delay + [:cancel(:s), :search(:s, 1, :nitrogen)],
+      [Request.search(:s, 2, :oxygen)] + filler + [:cancel(:s), :search(:s, 1, :nitrogen)],
     ),
     :burst(:first, [:more(:u, 1), :more(:s, 1)]),
   ])

@@ -1,8 +1,8 @@
 // Lemmas that say that a compound has at least as many of each thing as a fragment that it
 // contains, and no more at a closed atom.
-import ./elements { Element }
-import ./fragment { Fragment, has_all_drawn, has_nothing_more, is_match, lands_on }
-import ./molecule { Bond, Molecule }
+import ../elements { Element }
+import ../fragment { Fragment, has_all_drawn, has_nothing_more, is_match, lands_on }
+import ../molecule { Bond, Molecule }
 
 // If each true item of `few` has a true item of `many` to itself, `many` has at least as many.
 proof fn injection_of_flags(few: [Bool], many: [Bool], image: [Int]) {
