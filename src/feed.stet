@@ -23,7 +23,6 @@ pub type Feed {
   claim if @held is some(finding) {
     @search.reported == @sent + [finding.name]
       and not @sent.has(finding.name)
-      and @search.query.may_follow(@sent, finding.name)
       and @search.query.is_next(@sent, finding.name)
       and @search.query.is_right(finding)
   } else {
@@ -71,7 +70,6 @@ pub fn Feed.take_turn(edit self) -> Finding? {
   claim @granted == old @granted and identical(@search.query, old @search.query)
   claim if result is some(finding) {
     @search.query.is_right(finding)
-      and @search.query.may_follow(old @sent, finding.name)
       and @search.query.is_next(old @sent, finding.name)
       and @sent == old @sent + [finding.name]
   } else {

@@ -96,14 +96,6 @@ pub spec fn Query.is_easy(self, name: Name) -> Bool {
   not @outlasts(name, min(steps_per_turn, @work_limit))
 }
 
-// The easy hits come first, in order of name, and the unchecked compounds come last.
-pub spec fn Query.may_follow(self, earlier: [Name], name: Name) -> Bool {
-  every other in earlier {
-    (if @is_easy(name) { @is_easy(other) and other < name })
-      and (if @outlasts(other, @work_limit) { @outlasts(name, @work_limit) })
-  }
-}
-
 // ## The order of results, and where a search resumes in it
 
 // Results come in order of rank, and then of name. A compound's rank is how many steps it has had
@@ -141,6 +133,34 @@ pub spec fn Query.is_owed(self, name: Name) -> Bool {
 pub spec fn Query.is_next(self, earlier: [Name], name: Name) -> Bool {
   @is_owed(name) and every other: Name {
     earlier.has(other) == (@is_owed(other) and @comes_before(other, name))
+  }
+}
+
+// It follows that the easy hits come first, in order of name, and the unchecked compounds last.
+pub proof fn Query.puts_easy_first_and_unchecked_last(
+  self,
+  earlier: [Name],
+  name: Name,
+  other: Name,
+) {
+  require @is_next(earlier, name), earlier.has(other)
+  claim if @is_easy(name) { @is_easy(other) and other < name }
+  claim if @outlasts(other, @work_limit) { @outlasts(name, @work_limit) }
+
+  @ranks_unchecked_last(name, 0)
+  @ranks_unchecked_last(other, 0)
+}
+
+proof fn Query.ranks_unchecked_last(self, name: Name, steps: Int) {
+  require 0 <= steps < @work_limit
+  claim (@rank_from(name, steps) == @work_limit) == @outlasts(name, @work_limit)
+  decreases @work_limit - steps
+
+  next = min(steps + steps_per_turn, @work_limit)
+  if not @outlasts(name, next) {
+    @stays_decided(name, next)
+  } else if next < @work_limit {
+    @ranks_unchecked_last(name, next)
   }
 }
 

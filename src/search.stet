@@ -180,7 +180,6 @@ pub fn Search.take_turn(edit self) -> Finding? {
   claim if result is some(finding) {
     @query.is_right(finding)
       and not (old @reported).has(finding.name)
-      and @query.may_follow(old @reported, finding.name)
       and @query.is_next(old @reported, finding.name)
       and @reported == old @reported + [finding.name]
   } else {

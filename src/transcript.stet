@@ -34,7 +34,6 @@ pub spec fn is_allowed(event: Event, open: Account?) -> Bool {
     :sent(:finding(_, finding)) => account.credit_left > 0
       and account.query.is_right(finding)
       and not account.listed.has(finding.name)
-      and account.query.may_follow(account.listed, finding.name)
       and account.query.is_next(account.listed, finding.name)
       and account.query.resumes_after != finding.name
     :sent(:done(_, hits, unchecked)) => hits == account.hits
