@@ -2,24 +2,18 @@
 // connection's searches and sends what they find.
 import error
 import net
-import tasks
 import server/listener
 import server/rules
 import server/saved_state
 import ./collection { Collection, database }
 import ./core_share { CoreShare, Cost }
+import ./inbox { Inbox, request_timeout }
 import ./molecule
 import ./notation
 import ./protocol
 import ./query { Query, WorkLimit }
 import ./session { SearchRefusal, Session }
 import ./split { Split }
-
-// How long a request may take to arrive.
-const request_timeout = 30s
-
-// Nothing wakes this. A busy connection only looks for a request, and doesn't wait for one.
-const no_wakeup = tasks.Notify.new()
 
 pub fn listener_options(idle_timeout: Duration) -> listener.Options {
   listener.Options {
@@ -41,20 +35,14 @@ pub fn handle_connection(edit connection: listener.Connection, work_limit: WorkL
   claim never uses listener.Connection.send except [answer, advance_searches]
   claim before answer(_, _, _, limit) { limit == work_limit }
 
-  var session = Session(), share = CoreShare(), split = Split()
-  var request: List<u8>? = none  // This has been read, and waits for its turn.
-  var request_deadline: MonotonicTime? = none
+  var session = Session(), inbox = Inbox(), share = CoreShare(), split = Split()
   loop {
-    if request is none {
-      connection.mark_idle()
-      request = next_request(edit connection, session, edit request_deadline)
-    }
+    is_searching = session.has_work()
+    inbox.receive(edit connection, is_searching)
 
     // A shutdown ends the searches anyway, and has little time for the requests that have arrived.
-    is_searching = session.has_work()
     may_answer = not is_searching or split.is_request_next() or listener.is_draining()
-    if may_answer and request.take() is some(line) {
-      request_deadline = none
+    if may_answer and inbox.take_request() is some(line) {
       delay = answer(
         edit connection,
         line,
@@ -71,43 +59,9 @@ pub fn handle_connection(edit connection: listener.Connection, work_limit: WorkL
       }
     } else if is_searching {
       advance_searches(edit connection, edit session)
-      split.count_round(share.end_lap(session.has_work()), is_request_waiting: request is not none)
+      split.count_round(share.end_lap(session.has_work()), is_request_waiting: inbox.has_request())
     }
   }
-}
-
-// Waits for a request only if the searches have nothing to do. The listener times a request only
-// while it waits for one, so a request that begins to arrive while they work is given `deadline`.
-fn next_request(
-  edit connection: listener.Connection,
-  session: Session,
-  edit deadline: MonotonicTime?,
-) -> List<u8>? {
-  if not session.has_work() and deadline is none {
-    return connection.read_line(protocol.max_line_size)
-  }
-
-  if look_for_line(edit connection) is some(line) { return line }
-  if connection.buffered_size() == 0 { return none }
-
-  now = Clock.monotonic()
-  due = deadline else now + request_timeout
-  deadline = due
-  if now >= due { fail listener.EndReason.idle }
-  if session.has_work() { return none }
-  tasks.limit_waits(due - now, () => connection.read_line(protocol.max_line_size))
-}
-
-fn look_for_line(edit connection: listener.Connection) -> List<u8>? {
-  // `read_line_or` would yield between the lines of a burst, and so give away this connection's
-  // share.
-  if connection.buffered().has('\n') { return connection.read_line(protocol.max_line_size) }
-
-  // A client that's waiting for results isn't idle, however long it has been silent.
-  idle_timeout = replace(edit connection.idle_timeout, forever)
-  line = connection.read_line_or(protocol.max_line_size, no_wakeup, () => true)
-  connection.idle_timeout = idle_timeout
-  line
 }
 
 // Runs one round, and sends what it found.
