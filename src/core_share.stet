@@ -1,7 +1,7 @@
 // Shares the core equally among the connections that are searching. Just yielding doesn't, since
 // each runs for a different time before it yields, and the runtime may resume them in any order. So
 // a connection that has used a slice of time waits in line until the others have had as much.
-import runtime
+// pacer.stet says how this fits with the other ways that time is shared.
 import tasks
 
 // The listener's reads yield after a millisecond, outside the line, so this has to be less.
@@ -13,35 +13,25 @@ const longest_absence = 5ms
 
 // One connection's use of the core.
 pub type CoreShare {
-  last_reading: Duration,
-  was_searching: Bool = false,
+  // Whether it had searching left to do when it was last charged.
+  pub readonly was_searching: Bool = false,
   used: Duration = 0s,   // Since it last waited in line.
   level: Duration = 0s,  // Where it stood in the line then.
 }
 
-// What some work took. `elapsed` includes a wait that it caused.
-pub data Cost { on_core: Duration, elapsed: Duration }
+pub fn CoreShare.new() -> CoreShare { CoreShare {} }
 
-pub fn CoreShare.new() -> CoreShare { CoreShare { last_reading: time_on_core() } }
-
-// Counts the work since the last call, and lets the others go if it's their turn. `is_searching`
-// says whether the connection has searching left to do.
-pub fn CoreShare.end_lap(edit self, is_searching: Bool) -> Cost {
-  earlier = replace(edit @last_reading, time_on_core())
-  on_core = @last_reading - earlier
-  Cost { on_core, elapsed: on_core + @spend(on_core, is_searching) }
-}
-
-// This leaves out all of the connection's waits. A simulation has no reading, and work takes no
-// time there.
-fn time_on_core() -> Duration { (runtime.read(:cpu_micros) else 0) * 1us }
-
-// Returns how long the connection then had to wait.
-fn CoreShare.spend(edit self, time: Duration, is_searching: Bool) -> Duration {
-  // A connection that has only requests stays out of the line, so that searches don't hold them up.
+// Counts some time on the core. `is_searching` says whether the connection has searching left to
+// do.
+pub fn CoreShare.charge(edit self, time: Duration, is_searching: Bool) {
   if @was_searching or is_searching { @used += time }
   @was_searching = is_searching
-  if not is_searching or @used < slice { return 0s }
+}
+
+// Lets the others go first if this connection has used its slice. Returns how long it waited.
+pub fn CoreShare.wait_in_line(edit self) -> Duration {
+  // A connection that has only requests stays out of the line, so that searches don't hold them up.
+  if not @was_searching or @used < slice { return 0s }
 
   began = Clock.monotonic()
   place = Core.join(@level, @used)

@@ -15,11 +15,16 @@ fn Ledger.total(self) -> Duration { @times.values().sum(time => time.micros()) *
 
 with Usage = Ledger {}
 
+fn CoreShare.spend(edit self, time: Duration, is_searching: Bool) {
+  @charge(time, is_searching)
+  _ = @wait_in_line()
+}
+
 fn work(connection: Int, lap: Duration, until_total: Duration) {
   var share = CoreShare()
   while Usage.total() < until_total {
     Usage.add(connection, lap)
-    _ = share.spend(lap, is_searching: true)
+    share.spend(lap, is_searching: true)
   }
 }
 
@@ -51,9 +56,9 @@ test "a connection with no searching left doesn't wait for the others" {
   _ = tasks.all(
     () => {
       var share = CoreShare()
-      _ = share.spend(1ms, is_searching: true)
+      share.spend(1ms, is_searching: true)
       others_had = Usage.total()
-      for _ in 0..10 { _ = share.spend(1ms, is_searching: false) }
+      for _ in 0..10 { share.spend(1ms, is_searching: false) }
       expect Usage.total() == others_had < 100ms
     },
     () => work(0, 1ms, until_total: 100ms),
@@ -67,7 +72,7 @@ test "a connection that's stopped while it waits in line holds nobody up" {
       () => panic("stopped"),
       () => {
         var share = CoreShare()
-        _ = share.spend(1ms, is_searching: true)
+        share.spend(1ms, is_searching: true)
       },
     )
   ) catch tasks.StopReport(_) {}

@@ -1,9 +1,12 @@
 // Splits a connection's time evenly between its requests and its searches, while both want it.
 // Whichever has had less goes next. Neither saves up time that it had no use for.
-import ./core_share { Cost }
+// pacer.stet says how this fits with the other ways that time is shared.
 
 // A shorter gap may be just a client that waits for each reply before it sends the next request.
 const quiet_spell = 100ms
+
+// What some work took. `elapsed` includes a wait that it caused.
+pub data Cost { on_core: Duration, elapsed: Duration }
 
 // Requests may get ahead by neither measure. Time on the core leaves out saving, and elapsed time
 // would let quick requests have the core for as long as the searches had only waited for it.

@@ -6,14 +6,13 @@ import server/listener
 import server/rules
 import server/saved_state
 import ./collection { Collection, database }
-import ./core_share { CoreShare, Cost }
 import ./inbox { Inbox, request_timeout }
 import ./molecule
 import ./notation
-import ./protocol
+import ./pacer { Pacer }
+import ./protocol { NotACommand }
 import ./query { Query, WorkLimit }
 import ./session { SearchRefusal, Session }
-import ./split { Split }
 
 pub fn listener_options(idle_timeout: Duration) -> listener.Options {
   listener.Options {
@@ -35,31 +34,19 @@ pub fn handle_connection(edit connection: listener.Connection, work_limit: WorkL
   claim never uses listener.Connection.send except [answer, advance_searches]
   claim before answer(_, _, _, limit) { limit == work_limit }
 
-  var session = Session(), inbox = Inbox(), share = CoreShare(), split = Split()
+  var session = Session(), inbox = Inbox(), pacer = Pacer()
   loop {
     is_searching = session.has_work()
     inbox.receive(edit connection, is_searching)
-
-    // A shutdown ends the searches anyway, and has little time for the requests that have arrived.
-    may_answer = not is_searching or split.is_request_next() or listener.is_draining()
-    if may_answer and inbox.take_request() is some(line) {
-      delay = answer(
-        edit connection,
-        line,
-        edit session,
-        work_limit,
-      ) catch protocol.NotACommand(_) {
+    if pacer.may_answer(is_searching) and inbox.take_request() is some(line) {
+      held_up = answer(edit connection, line, edit session, work_limit) catch NotACommand(_) {
         return
       }
 
-      on_core = share.end_lap(session.has_work()).on_core
-      match delay {
-        some(time) => split.count_request(Cost { on_core, elapsed: max(time, on_core) })
-        none => split = Split()
-      }
+      pacer.yield_after_request(held_up, is_searching: session.has_work())
     } else if is_searching {
       advance_searches(edit connection, edit session)
-      split.count_round(share.end_lap(session.has_work()), is_request_waiting: inbox.has_request())
+      pacer.yield_after_round(inbox.has_request(), is_searching: session.has_work())
     }
   }
 }
@@ -79,14 +66,14 @@ fn advance_searches(edit connection: listener.Connection, edit session: Session)
   if not notices.is_empty() { connection.flush() }
 }
 
-// Returns how long the request held up the searches, or none if they had nothing to do. That
+// Returns how long the request held up the searches, which is 0s if they had nothing to do. That
 // includes saving, but not waiting for a client that's slow to read.
 fn answer(
   edit connection: listener.Connection,
   line: [u8],
   edit session: Session,
   work_limit: WorkLimit,
-) -> Duration? {
+) -> Duration {
   claim reply_to.calls.size <= 1 and listener.Connection.send.calls.size <= 1
   claim if succeeds { listener.Connection.send returned _ }
   claim before reply_to(asked, _, limit) { asked == line and limit == work_limit }
@@ -94,15 +81,16 @@ fn answer(
     reply_to failed _ or any reply_to(_, _, _) returned reply { bytes == reply.bytes + ['\n'] }
   }
 
+  // Reading the clock would slow a flood of quick requests, so it's only read if a search waits.
   began = if session.has_work() { some(Clock.monotonic()) } else { none }
-  reply = reply_to(line, edit session, work_limit) catch protocol.NotACommand(failure) {
+  reply = reply_to(line, edit session, work_limit) catch NotACommand(failure) {
     connection.send("ERR unknown_command\n")
     fail failure
   }
 
-  delay = began.map(time => Clock.monotonic() - time)
+  held_up = if began is some(time) { Clock.monotonic() - time } else { 0s }
   connection.send("{reply}\n")
-  delay
+  held_up
 }
 
 fn reply_to(line: [u8], edit session: Session, work_limit: WorkLimit) -> Text {
@@ -120,7 +108,7 @@ fn reply_to(line: [u8], edit session: Session, work_limit: WorkLimit) -> Text {
 
   run(protocol.parse(line), edit session, work_limit) catch e {
     match e {
-      protocol.NotACommand(failure) => fail failure
+      NotACommand(failure) => fail failure
       protocol.BadArgument(reason) => "ERR {reason.name}"
       notation.Typo(reason) => "ERR {reason.name}"
       molecule.Flaw(reason) => "ERR {reason.name}"
