@@ -1,8 +1,9 @@
 // Lets out a search's findings as the client grants credit. The search stays one finding ahead, so
 // a client that has had them all is told so without granting more.
 import ./collection { Name }
+import ./effort { costliest_turn }
 import ./query { Finding, Query }
-import ./search { Search, costliest_turn }
+import ./search { Search }
 
 // One grant, in findings.
 pub type Credit = Int where 0 <= it <= 1_000_000

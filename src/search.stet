@@ -4,33 +4,25 @@
 //
 // A resumed search lists the same things in the same order, from just after the named compound. The
 // compounds before that one get their turns too, since those that were set aside may still be owed.
+import ./bookmark { Bookmark }
+import ./candidate { Candidate }
 import ./collection { Name }
-import ./comparison { Comparison, Progress }
-import ./query { Finding, Query, WorkLimit, steps_per_turn }
+import ./comparison { Comparison }
+import ./effort { costliest_turn, effort_per_atom, effort_per_finding, effort_per_turn }
+import ./query { Finding, Query, steps_per_turn }
 import ./sweep { Sweep }
-
-// About how many steps the rest of a turn's work is worth.
-const effort_per_turn = 20
-const effort_per_atom = 2      // To screen a compound, and again to set up its comparison.
-const effort_per_finding = 60  // This also keeps what one round sends small.
-
-// For claims. It's the cost of a hit in the largest compound, with a turn's last step.
-pub const costliest_turn = 9_080
-
-data Candidate { name: Name, comparison: Comparison }
 
 pub type Search {
   pub readonly query: Query,
   pub readonly effort: Size = 0,  // What its turns have cost so far, in steps.
-  named: Candidate? = none,       // A resumed search finishes this first, to learn `named_rank`.
-  named_rank: Size = 0,           // How many steps the named compound had had before its last turn.
+  bookmark: Bookmark,
   sweep: Sweep,
   has_begun_all: Bool = false,
   undecided: Deque<Candidate> = Deque(),  // The first of these gets the next turn.
   abandoned: Deque<Name> = Deque(),       // These are reported once no compound is undecided.
   pub readonly reported: ProofOnly<List<Name>> = proof_only([]),
 }
-  claim every candidate in @undecided.items() { is_under_way(@query, candidate) }
+  claim every candidate in @undecided.items() { candidate.is_under_way(@query) }
 
   claim every name in @abandoned.items() { @query.outlasts(name, @query.work_limit) }
 
@@ -64,31 +56,29 @@ pub type Search {
   }
 
   // Nothing else begins until it's known where the search resumes.
-  claim if @named is some(named) {
-    @query.resumes_after == named.name
-      and is_under_way(@query, named)
-      and @named_rank == 0
-      and @sweep.highest == named.name
+  claim @bookmark.is_right_for(@query)
+  claim if @bookmark is :unplaced(named) {
+    @sweep.highest == named.name
       and @sweep.lowest == named.name
       and not @sweep.is_going_back
       and not @has_begun_all
       and @undecided.is_empty()
       and @abandoned.is_empty()
       and @reported == []
-  } else {
-    @named_rank == @query.resuming_rank()
   }
 
   // It goes back only before the named compound, and every compound that it abandons is owed.
   claim if @sweep.lowest is some(lowest) {
-    @query.resumes_after is some(last) and lowest <= last and @named_rank < @query.work_limit
+    @query.resumes_after is some(last)
+      and lowest <= last
+      and not @bookmark.is_among_unchecked(@query)
   }
 
   claim if @query.resumes_after is some(last) {
     @sweep.highest is some(highest) and highest >= last
   }
 
-  claim if @query.resumes_after is some(last) and @named_rank == @query.work_limit {
+  claim if @query.resumes_after is some(last) and @bookmark.is_among_unchecked(@query) {
     every candidate in @undecided.items() { candidate.name > last }
   }
 
@@ -125,17 +115,6 @@ pub type Search {
     }
   }
 
-// Whether the candidate holds its own compound's comparison, between two of its turns.
-spec fn is_under_way(query: Query, candidate: Candidate) -> Bool {
-  Candidate { name, comparison } = candidate
-  identical(comparison.plan, query.plan)
-    and identical(query.collection.compounds.get(name), some(comparison.compound))
-    and query.outlasts(name, comparison.steps)
-    and comparison.steps < query.work_limit
-    and comparison.steps % steps_per_turn == 0
-    and query.rank(name) == query.rank_from(name, comparison.steps)
-}
-
 spec fn takes_turn_before(one: Candidate, other: Candidate) -> Bool {
   lead = other.comparison.steps - one.comparison.steps
   (lead == 0 and one.name < other.name) or (lead == steps_per_turn and other.name < one.name)
@@ -144,12 +123,7 @@ spec fn takes_turn_before(one: Candidate, other: Candidate) -> Bool {
 pub fn Search.new(take query: Query) -> Search {
   claim identical(result.query, old query) and result.reported == []
 
-  name = query.resumes_after else return Search { query, sweep: Sweep(none) }
-  compound = query.collection.compounds.get(name) else panic("a query's name is in its collection")
-  if not query.screen.admits(compound.counted) { return Search { query, sweep: Sweep(name) } }
-
-  named = Candidate { name, comparison: Comparison(query.plan, compound) }
-  Search { query, named, sweep: Sweep(name) }
+  Search { bookmark: Bookmark(query), sweep: Sweep(query.resumes_after), query }
 }
 
 pub fn Search.is_done(self) -> Bool {
@@ -171,7 +145,7 @@ pub spec fn Search.turns_left(self) -> Int {
   (if @has_begun_all { 0 } else { to_begin })
     + @undecided.items().sum(candidate => @query.work_limit - candidate.comparison.steps + 1)
     + @abandoned.size
-    + if @named is some(named) { @query.work_limit - named.comparison.steps } else { 0 }
+    + @bookmark.turns_left(@query)
 }
 
 // Works on one compound, and returns what there is to report of it, if anything.
@@ -201,15 +175,16 @@ pub fn Search.take_turn(edit self) -> Finding? {
     step_limit <= min(begun.steps + steps_per_turn, old @query.work_limit)
       and (begun.steps == 0
         or old @has_begun_all
-        or ((old @named) is some(named) and identical(begun, named.comparison)))
+        or ((old @bookmark) is :unplaced(named) and identical(begun, named.comparison)))
   }
 
   // Every turn counts for something, and none for much more than its steps.
   claim old @effort < @effort <= old @effort + costliest_turn
 
   @effort += effort_per_turn
-  if @named is not none {
-    @compare_named()
+  if @bookmark is :unplaced(_) {
+    @bookmark.take_turn(@query, edit @effort)
+    if @bookmark.is_among_unchecked(@query) { @sweep.skip_going_back() }
     return none
   }
 
@@ -222,29 +197,14 @@ pub fn Search.take_turn(edit self) -> Finding? {
     }
 
     @effort += effort_per_atom * compound.counted.atoms.size
-    if not @query.screen.admits(compound.counted) { return none }
-    Candidate { name, comparison: Comparison(@query.plan, compound) }
+    try Candidate.screen(@query, name, compound)
   }
 
   // The queues stay in order of name, so a compound that's met on the way back goes in front.
   is_lowest = @sweep.is_going_back and not @has_begun_all
-  edit comparison = candidate.comparison
-  steps_before = comparison.steps
-  prove is_under_way(@query, candidate)
-  prove if @query.resumes_after is some(last) {
-    @named_rank < @query.work_limit or (@named_rank == @query.work_limit and candidate.name > last)
-  }
-
-  match compare(edit comparison, @query.work_limit, edit @effort) {
-    :found(atoms) => {
-      proof @query.stays_decided(candidate.name, comparison.steps)
-      prove @query.rank(candidate.name) == steps_before
-
-      // The search that broke off had sent the hits up to the named one.
-      if @query.resumes_after is some(last)
-          and (steps_before, candidate.name[..]) <= (@named_rank, last[..]) {
-        return none
-      }
+  match take candidate.take_turn(@query, edit @effort) {
+    :hit(atoms, rank) => {
+      if @bookmark.has_passed(rank, candidate.name) { return none }
 
       // Whatever else is still owed comes later, so this is the next result.
       prove @query.is_owed(candidate.name) and not is_lowest
@@ -270,10 +230,8 @@ pub fn Search.take_turn(edit self) -> Finding? {
       @reported = proof_only(@reported + [candidate.name])
       return Finding { name: candidate.name, verdict: :hit(atoms) }
     }
-    :absent => {
-      proof @query.stays_decided(candidate.name, comparison.steps)
-    }
-    :undecided if comparison.steps >= @query.work_limit => {
+    :ruled_out => {}
+    :abandoned => {
       prove @query.rank(candidate.name) == @query.work_limit
       prove @query.is_owed(candidate.name)
       if is_lowest {
@@ -282,7 +240,7 @@ pub fn Search.take_turn(edit self) -> Finding? {
         @abandoned.push_back(candidate.name)
       }
     }
-    :undecided => if is_lowest {
+    :postponed => if is_lowest {
       @undecided.push_front(candidate)
     } else {
       @undecided.push_back(candidate)
@@ -290,47 +248,6 @@ pub fn Search.take_turn(edit self) -> Finding? {
   }
 
   none
-}
-
-// Gives a comparison one turn.
-fn compare(edit comparison: Comparison, work_limit: WorkLimit, edit effort: Size) -> Progress {
-  proved require comparison.is_undecided()
-
-  steps_before = comparison.steps
-  progress = comparison.run_until(min(steps_before + steps_per_turn, work_limit))
-  effort += effort_per_atom * comparison.compound.counted.atoms.size
-    + comparison.steps
-    - steps_before
-  progress
-}
-
-// Finds out where the named compound was listed, since its name alone doesn't say.
-fn Search.compare_named(edit self) {
-  proved require @named is not none
-  claim identical(@query, old @query) and @reported == old @reported
-  claim @turns_left() < (old self).turns_left()
-  claim old @effort <= @effort <= old @effort + costliest_turn - effort_per_turn
-
-  edit named = @named else panic("there's a compound to compare")
-  steps_before = named.comparison.steps
-  match compare(edit named.comparison, @query.work_limit, edit @effort) {
-    :found(_) => {
-      proof @query.stays_decided(named.name, named.comparison.steps)
-      @named_rank = steps_before
-    }
-    :absent => {
-      // It was never listed, so it only marks a place among the easy hits.
-      proof @query.stays_decided(named.name, named.comparison.steps)
-    }
-    :undecided if named.comparison.steps < @query.work_limit => return
-    :undecided => {
-      // It was listed as unchecked, after every hit and everything with an earlier name.
-      @named_rank = @query.work_limit
-      @sweep.skip_going_back()
-    }
-  }
-
-  @named = none
 }
 
 fn Search.report_abandoned(edit self) -> Finding? {

@@ -1,7 +1,7 @@
 // The searches that one connection has open, and the notices that they send.
+import ./effort { costliest_turn }
 import ./feed { Credit, Feed }
 import ./query { Query, steps_per_turn }
-import ./search { costliest_turn }
 import ./transcript { Account, Event, Notice, Tag, account_of, after_event, as_sent, is_lawful }
 
 const max_open_searches = 16
