@@ -3,23 +3,26 @@
 import ./collection { Collection, Name, comes_after }
 import ./structure { Structure }
 
+pub type Stage = going_on | going_back | finished
+
 pub type Sweep {
-  pub readonly is_going_back: Bool = false,
+  pub readonly stage: Stage = :going_on,
   // It goes on to the names after this, or to all of them if this is none.
   pub readonly highest: Name?,
   pub readonly lowest: Name?,  // It goes back to the names before this, unless this is none.
 }
   claim if @lowest is some(low) { @highest is some(high) and low <= high }
+  claim if @stage is :finished { @lowest is none }
 
 // The sweep leaves out `start`. With none, it takes every name in order.
 pub fn Sweep.new(start: Name?) -> Sweep {
-  claim not result.is_going_back and every name: Name { result.is_ahead(name) == (name != start) }
+  claim result.stage is :going_on and every name: Name { result.is_ahead(name) == (name != start) }
 
   Sweep { highest: start, lowest: start }
 }
 
 pub spec fn Sweep.is_ahead(self, name: Name) -> Bool {
-  (not @is_going_back and comes_after(name, @highest)) or (@lowest is some(other) and name < other)
+  (@stage is :going_on and comes_after(name, @highest)) or (@lowest is some(other) and name < other)
 }
 
 pub spec fn Sweep.count_ahead(self, compounds: Collection) -> Int {
@@ -47,15 +50,26 @@ pub fn Sweep.next(edit self, compounds: Collection) -> (Name, Frozen<Structure>)
     }
   }
 
-  if not @is_going_back and compounds.first_after(@highest) is some((name, compound)) {
+  if @stage is :going_on and compounds.first_after(@highest) is some((name, compound)) {
     @highest = name
     return (name, compound)
   }
 
-  @is_going_back = true
-  (name, compound) = try compounds.last_before(try @lowest)
-  @lowest = name
-  (name, compound)
+  if @lowest is some(lowest) and compounds.last_before(lowest) is some((name, compound)) {
+    @stage = :going_back
+    @lowest = name
+    return (name, compound)
+  }
+
+  @stage = :finished
+  @lowest = none
+  none
+}
+
+// Queues an item for the latest compound. One that's met on the way back goes in front, so that the
+// sweep leaves the queue in order of name.
+pub fn Sweep.add_in_order<T>(self, edit queue: Deque<T>, take item: T) {
+  if @stage is :going_back { queue.push_front(item) } else { queue.push_back(item) }
 }
 
 // Leaves out the names before the start.
