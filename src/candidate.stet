@@ -2,7 +2,7 @@
 import ./collection { Name }
 import ./comparison { Comparison }
 import ./effort { effort_per_atom }
-import ./query { Query, steps_per_turn }
+import ./query { Finding, Query, steps_per_turn }
 import ./structure { Structure }
 
 pub data Candidate { name: Name, comparison: Comparison }
@@ -22,6 +22,13 @@ pub spec fn Candidate.is_under_way(self, query: Query) -> Bool {
 
 // Returns none if the screen discards the compound.
 pub fn Candidate.screen(query: Query, take name: Name, compound: Frozen<Structure>) -> Candidate? {
+  proved require identical(query.collection.compounds.get(name), some(compound))
+  claim if result is some(candidate) {
+    candidate.name == old name and candidate.comparison.steps == 0 and candidate.is_under_way(query)
+  } else {
+    query.is_ruled_out(old name)
+  }
+
   if not query.screen.admits(compound.counted) { return none }
   Candidate { name, comparison: Comparison(query.plan, compound) }
 }
@@ -29,12 +36,24 @@ pub fn Candidate.screen(query: Query, take name: Name, compound: Frozen<Structur
 // Adds what the turn cost to `effort`.
 pub fn Candidate.take_turn(edit self, query: Query, edit effort: Size) -> Outcome {
   proved require @is_under_way(query)
+  claim @name == old @name
+  claim match result {
+    :hit(atoms, rank) => query.is_right(Finding { name: @name, verdict: :hit(atoms) })
+      and not query.is_ruled_out(@name)
+      and rank == query.rank(@name) == old @comparison.steps
+    :ruled_out => query.is_ruled_out(@name)
+    :postponed =>
+      @is_under_way(query) and @comparison.steps == old @comparison.steps + steps_per_turn
+    :abandoned => query.outlasts(@name, query.work_limit)
+      and query.rank(@name) == query.work_limit <= old @comparison.steps + steps_per_turn
+  }
 
   steps_before = @comparison.steps
   progress = @comparison.run_until(min(steps_before + steps_per_turn, query.work_limit))
   effort += effort_per_atom * @comparison.compound.counted.atoms.size
   effort += @comparison.steps - steps_before
 
+  proof if progress is not :undecided { query.stays_decided(@name, @comparison.steps) }
   match take progress {
     :found(atoms) => :hit(atoms, steps_before)
     :absent => :ruled_out

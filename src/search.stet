@@ -4,6 +4,9 @@
 //
 // A resumed search lists the same things in the same order, from just after the named compound. The
 // compounds before that one get their turns too, since those that were set aside may still be owed.
+//
+// The `Agenda` says which compound is next, a `Candidate` is one compound's comparison, and the
+// `Bookmark` says which results a resumed search leaves out.
 import ./agenda { Agenda }
 import ./bookmark { Bookmark }
 import ./candidate { Candidate }
@@ -130,8 +133,27 @@ fn compare(
   edit agenda: Agenda,
   edit effort: Size,
 ) -> Finding? {
+  proved require identical(agenda.query, query) and candidate.is_under_way(query)
+  proved require agenda.is_due(candidate.name, candidate.comparison.steps)
+  proved require bookmark.is_right_for(query) and bookmark is not :unplaced(_)
+  claim identical(agenda.query, query)
+  claim if result is some(finding) {
+    identical(agenda, old agenda)
+      and finding.name == old candidate.name
+      and query.is_right(finding)
+      and query.is_owed(finding.name)
+      and agenda.has_nothing_before(finding.name)
+  } else {
+    agenda.has_taken_back(old agenda, old candidate.name)
+      or (identical(agenda, old agenda) and not query.is_owed(old candidate.name))
+  }
+
+  claim agenda.turns_left()
+    <= (old agenda).turns_left() + query.work_limit - old candidate.comparison.steps
+
   match take candidate.take_turn(query, edit effort) {
     :hit(atoms, rank) => if not bookmark.has_passed(rank, candidate.name) {
+      proof agenda.finds_hits_in_order(candidate.name)
       return Finding { name: candidate.name, verdict: :hit(atoms) }
     }
     :ruled_out => {}
