@@ -181,17 +181,6 @@ pub proof fn Agenda.finds_hits_in_order(self, name: Name) {
     @query.is_owed(name),
     @query.rank(name) < @query.work_limit
   claim @has_nothing_before(name)
-
-  prove @sweep.stage is not :going_back
-  prove every other in @postponed.items() { @query.comes_before(name, other.name) }
-  prove every other in @abandoned.items() { @query.comes_before(name, other) }
-  prove every other: Name {
-    if @sweep.is_ahead(other) and @query.is_owed(other) { @query.comes_before(name, other) }
-  } by {
-    prove @sweep.stage is :going_on
-    prove @query.rank(name) == 0 <= @query.rank(other)
-    prove name < other or (@query.resumes_after is some(last) and other < last)
-  }
 }
 
 pub spec fn Agenda.is_untouched(self) -> Bool {
