@@ -28,10 +28,6 @@
     answered at once.
 
 ## Other rules
-- The compound may have more bonds among the matched atoms than the fragment has, so a chain is found
-  in a ring, unless one of those bonds is at a closed atom. A fragment may be in several unconnected
-  pieces.
-- A compound that contains the fragment in several places gets one hit, with one of those places.
 - `H!` is allowed, and is closed like any other atom.
 - An atom gets `bad_list` only if it's otherwise well formed, so `C|C|Xx` and `H|*` get
   `unknown_element`. If several atoms are malformed, the first decides.
@@ -40,7 +36,6 @@
 - A compound is its name, which is compared byte by byte. The same graph under two names is two
   compounds, since stereoisomers share a graph.
 - A name can't have a control character, or begin or end with a space.
-- The work limit counts steps and not time, so the same search gives the same results.
 - A hit may name a compound that has been removed or replaced since its search began, while `GET` shows
   the collection as it is now.
 - If a `RESUME` names a stubborn compound, that search sends nothing until it has compared that one

@@ -1,44 +1,68 @@
 # Plant compound fragment search
 
-A TCP server that keeps a collection of plant compounds, and finds the ones that contain a molecular
-fragment. It screens each compound by its counts of elements and bonds, and then matches atom by
-atom. A slow comparison is set aside until the easy ones are done, and one that reaches the work
-limit is listed as unchecked.
+This server keeps a collection of plant compounds, and tells a chemist which of them contain a fragment
+of a molecule. A drawing tool connects over TCP, and sends the fragment as a graph of atoms and bonds.
+It gets back the name of each compound that matches, and which of its atoms matched, a screenful at a
+time. Slow comparisons are set aside, so that the quick matches keep coming.
+
+## A first search
+Build the server and start it. It saves the collection in a folder named `data`, which it creates.
 
     stet build
     tmp/main --listen 127.0.0.1:7400
 
-| Flag | Default | Meaning |
-|-|-|-|
-| `--data DIR` | `data` | Where the collection is saved |
-| `--work-limit STEPS` | `1000000` | When to abandon one compound. A million steps take some 15 ms |
-| `--idle-timeout TIME` | `1h` | How long a client may be silent while none of its searches is working |
+Once it says that it's listening, run these commands in Bash, in a second terminal. They connect, add
+two compounds, and search for a carbon with a double bond to an oxygen. Then they print the server's
+answers, and disconnect.
 
-There's no sign-in or encryption, so listen only where everyone may change the collection.
+    exec 3<>/dev/tcp/127.0.0.1/7400
+    echo 'ADD C,C,O,O/0-1,1=2,1-3 acetic acid' >&3
+    echo 'ADD C,C,O/0-1,1-2 ethanol' >&3
+    echo 'SEARCH carbonyl 20 C,O/0=1' >&3
+    sed '/^DONE/q' <&3
+    exec 3>&-
 
-## Looking after the server
-**Stop the server before you replace its data folder.** Otherwise it goes on saving to the old one, so
-a change that gets `OK` after the swap is gone after a restart.
+You should see this:
 
-**A data file that's cut short after a crash may open with compounds missing,** with just a line in the
-log. One opened with 240 of its 500. So keep a backup, and read the log after a crash.
+    OK
+    OK
+    OK
+    HIT carbonyl 1,2 acetic acid
+    DONE carbonyl 1 0
 
-**Memory.** A search holds some 700 bytes for each compound that it has postponed, and more if the
-fragment is large. Set `STET_MEMORY` to a limit in bytes, so that a search that runs out of memory
-ends a connection and not the server.
+Each request got an `OK`. You named the search `carbonyl`, and let it send up to 20 results. It found
+the fragment at atoms 1 and 2 of acetic acid, counting from 0. `DONE` says that there was one hit, and
+that no compound was left unchecked.
 
-**An open search keeps removed compounds in memory,** even while it waits for credit, since it sees the
-collection as it was. So under a memory limit, adding them back may get `ERR not_saved`, as 37,364 of
-60,000 once did. Have such searches finished or canceled before a large re-import.
+Any program that sends lines over TCP can be a client. If you have netcat, run `nc 127.0.0.1 7400` and
+type your requests. Press Ctrl-C in the first terminal to stop the server, and read
+[Looking after the server](#looking-after-the-server) before you give it a real collection.
+
+## How a search works
+A compound **contains** the fragment if each of the fragment's atoms can be given a different atom of
+the compound, with the right elements and bonds. The compound may have more bonds among those atoms, so
+a chain is found in a ring, unless the fragment's [marks](#marks) forbid that. A fragment may be in
+several unconnected pieces. A compound that contains it in several places gets one **hit**, with one of
+those places.
+
+The search first puts each compound through a **quick screen**, which discards it if it has too few of
+the fragment's elements or bonds. If it passes, it's compared with the fragment, atom by atom.
+
+- A **step** tries one of the compound's atoms for one of the fragment's, or takes one back.
+- A **turn** is up to 5,000 steps on one compound. Every compound gets a first turn, in order of name.
+- A compound is **easy** if that first turn decides it. Most are.
+- Any other is stubborn, and is **postponed**. Once all have had a first turn, the postponed compounds
+  take turns until each is decided.
+- A compound that's still undecided at the **work limit**, which is a million steps by default, is
+  abandoned. It's listed as **unchecked**, since it may or may not contain the fragment.
+
+So the easy hits come first, then the postponed hits, and last the unchecked compounds. The work limit
+counts steps and not time, so the same search of the same collection gives the same results.
 
 ## The protocol
 Each message is a line of UTF-8, with single spaces between its parts. Here `>` marks what the
-client sends.
+client sends. This example carries on from the first search, and at first asks for just one result.
 
-    > ADD C,C,O,O/0-1,1=2,1-3 acetic acid
-    OK
-    > ADD C,C,O/0-1,1-2 ethanol
-    OK
     > ADD C,C,C,C,C,C,C,O/0:1,1:2,2:3,3:4,4:5,5:0,0-6,6=7 benzaldehyde
     OK
     > SEARCH carbonyl 1 C,O/0=1
@@ -51,8 +75,9 @@ client sends.
 
 A **graph** is its atoms' symbols, and then `/` and its bonds, if it has any. Atoms are numbered from
 0, and a bond is single `-`, double `=`, triple `#` or aromatic `:`. A **name** is the rest of the
-line, and may have spaces inside it. A **tag** is the client's own word for a search. The graph of a
-`SEARCH` or a `RESUME` may also have [marks](#marks).
+line, and may have spaces inside it. A **tag** is the client's own word for a search, and its **credit**
+is how many more results it may send. The graph of a `SEARCH` or a `RESUME` may also have
+[marks](#marks).
 
 | Request | What it does |
 |-|-|
@@ -79,7 +104,7 @@ So a tool that sends a `SEARCH` and then closes may get only some of the hits, o
 
 **Read promptly.** If the server can send nothing for a minute, it resets the connection, without a
 `BYE`. That can happen to a tool that never stops reading, since the network's buffers may take longer
-than that to make room. One that read twenty of its 300,000 hits a second was reset within five minutes.
+than that to make room.
 - Grant only the credit that your tool will read promptly.
 - When you send many requests, read the replies while you send.
 - After a reset, [`RESUME`](#resuming-a-search) from the last result that you received.
@@ -97,17 +122,6 @@ than that to make room. One that read twenty of its 300,000 hits a second was re
 **Limits.** A graph has up to 1,000 atoms and 2,000 bonds, and 16 bonds at one atom. A name has up
 to 1,000 bytes, a tag 64 printable ASCII characters, a line 32 KiB, and a grant 0 to 1,000,000
 credits. A connection has up to 16 open searches, and the collection 1,000,000 compounds.
-
-**Sharing.** Searches share one core. Each connection that's searching gets an equal share of it,
-however many searches it has, and they divide that among them. While a connection's requests keep
-coming, its searches get about half of its time, and the requests get the rest, saving included. So a
-search takes up to about twice as long during an import. A request that follows 100 ms with none
-doesn't wait for the searches to catch up.
-
-**Speed.** A million made-up compounds of 15 to 60 atoms took 510 MB, and searching all of them took 1
-to 13 seconds. The first twenty hits came within 20 ms. Rings are recognized as a graph arrives or is
-loaded, which takes about a millisecond for the most tangled. So starting with that million takes 10
-to 20 seconds.
 
 ## Resuming a search
 If a connection drops, send the same graph again, with the name of the last `HIT` or `UNCHECKED` that
@@ -222,19 +236,50 @@ passes more compounds through the screen, and has more places to try in each.
 atom gets `ERR unknown_element`. A compound is one definite structure, so `ADD` refuses every mark,
 with `unknown_element` or, for `~`, `bad_bond`.
 
+## Looking after the server
+| Flag | Default | Meaning |
+|-|-|-|
+| `--listen HOST:PORT` | None | Where clients connect |
+| `--data DIR` | `data` | Where the collection is saved |
+| `--work-limit STEPS` | `1000000` | When to abandon one compound. A million steps take some 15 ms |
+| `--idle-timeout TIME` | `1h` | How long a client may be silent while none of its searches is working |
+
+**There's no sign-in or encryption,** so listen only where everyone may change the collection.
+
+**Stop the server before you replace its data folder.** Otherwise it goes on saving to the old one, so
+a change that gets `OK` after the swap is gone after a restart.
+
+**A data file that's cut short after a crash may open with compounds missing,** with just a line in the
+log. So keep a backup, and read the log after a crash.
+
+**Set a limit on memory.** A search holds some 700 bytes for each compound that it has postponed, and
+more if the fragment is large. Set the environment variable `STET_MEMORY` to a limit in bytes, so that a
+search that runs out of memory ends a connection and not the server.
+
+**An open search keeps removed compounds in memory,** even while it waits for credit, since it sees the
+collection as it was when it began. So under a memory limit, adding them back may get `ERR not_saved`.
+Have such searches finished or canceled before a large re-import.
+
+**Sharing.** Searches share one core. Each connection that's searching gets an equal share of it,
+however many searches it has, and they divide that about equally. While a connection's requests keep
+coming, its searches get about half of its time, and the requests get the rest, saving included. So a
+search takes up to about twice as long during an import. A request that follows 100 ms with none
+doesn't wait for the searches to catch up.
+
+**Speed.** A million compounds of 15 to 60 atoms need about 510 MB. Searching all of them takes 1 to 13
+seconds, and the first twenty hits of a common fragment come within 20 ms. Rings are recognized as a
+graph arrives or is loaded, which takes about a millisecond for the most tangled. So starting with that
+million takes 10 to 20 seconds.
+
 ## What's proved
-These hold for every fragment, collection and work limit, and every order of requests. They share
-these gaps:
+`stet prove` shows that the rules below hold for every fragment, collection and work limit, and every
+order of requests. The proofs share these gaps:
 - The proofs begin once a request has been read, and end before its results are written as lines.
 - They say what an accepted request does. That a good request is accepted is only tested.
 - "The collection" is the one that a request is handed. That this is the saved collection, as it is at
   that moment, is only tested.
 - They assume that the library's store works as it says, and they don't rule out a panic, which would
   end the connection.
-
-A **step** tries one of the compound's atoms for one of the fragment's, or takes one back. A **turn**
-is up to 5,000 steps on one compound. A hit is **easy** if it takes one turn, and **postponed** if it
-takes more.
 
 **Aromatic rings**
 - Every bond of every compound and fragment counts as [the rule](#aromatic-rings) says, whether the
@@ -296,32 +341,36 @@ src/fragment.stet, a step in src/backtracking.stet, the order of results in src/
 client may be sent in src/transcript.stet.
 
 ## What's only tested
-- Reading requests, graphs and marks, writing notices as lines, and which reason an `ERR` gives.
-- That the `--work-limit` flag reaches each connection, that a search is given the collection as it
-  is at that moment, and that `GET` shows it.
-- That two drawings of the same aromatic rings give the very same lines, down to each hit's atoms.
-- That `GET` shows the drawn bonds after a restart, and that the first release's data still opens.
-- That the connection's loop answers every request and keeps giving its searches turns. Random
-  conversations are checked line by line against a model (src/scenes/conversations.tests).
-- That stubborn searches don't hold up requests, other connections or new clients, and that a tangled
-  graph's rings are recognized quickly. test/stays_responsive.stet times those on the built server.
-- That connections get equal shares of the core, and that searches get half of their connection's
-  time. test/lone_search_keeps_pace.stet and test/random_workloads.stet time those on the built server.
-- That a fragment's atoms are tried in a good order. Any order gives right hits, but a poor one
-  would leave more compounds unchecked.
-- That the screen's counts discard all that they should. Random fragments with marks are checked
-  against a model (src/mark_model.tests).
-- That a resumed search's hits have the same atoms as the whole search's, and that its next easy hit
-  doesn't wait for the compounds before the named one.
-- That a fragment without marks gets the very lines that it got before there were marks
-  (src/unmarked.tests), and that many marks take little time.
-- That a confirmed `ADD` or `REMOVE` survives a crash or a power failure.
-- The timeouts, the limits on a line and a graph, and that closing a connection ends its searches.
+`stet test --scripts` tries the rules below on chosen and random examples. None of them is proved.
+
+- Requests, graphs and marks are read correctly, results are written correctly, and each `ERR` gives the
+  right reason.
+- The `--work-limit` flag reaches each connection. A search is given the collection as it is at that
+  moment, and `GET` shows it.
+- Two drawings of the same aromatic rings give the very same lines, down to each hit's atoms.
+- `GET` shows the drawn bonds after a restart, and the first release's data still opens.
+- A connection answers every request, and keeps giving its searches turns. Random conversations are
+  checked line by line against a model (src/scenes/conversations.tests).
+- Stubborn searches don't hold up requests, other connections or new clients, and a tangled graph's
+  rings are recognized quickly. test/stays_responsive.stet times those on the built server.
+- Connections get equal shares of the core, and searches get half of their connection's time.
+  test/lone_search_keeps_pace.stet and test/random_workloads.stet time those on the built server.
+- A fragment's atoms are tried in a good order. Any order gives right hits, but a poor one would leave
+  more compounds unchecked.
+- The screen's counts discard all that they should. Random fragments with marks are checked against a
+  model (src/mark_model.tests).
+- A resumed search's hits have the same atoms as the whole search's, and its next easy hit doesn't wait
+  for the compounds before the named one.
+- A fragment without marks gets the very lines that it got before there were marks
+  (src/unmarked.tests), and many marks take little time.
+- A confirmed `ADD` or `REMOVE` survives a crash or a power failure.
+- The timeouts and the limits on a line and a graph hold, and closing a connection ends its searches.
   The script for that last one, test/closing.stet, needs Linux.
 
 Names, tags, credits and the shape of a graph are checked at run time, as they're read.
 
 `stet test --scripts` leaves out one test, which fills the real collection. Run it in an empty
-folder, after `stet build` and `stet build slow/full.stet -o tmp/full`:
+folder, after `stet build` and `stet build slow/full.stet -o tmp/full`, with this project's path in place
+of `PROJECT`:
 
     PROGRAM=PROJECT/tmp/main PORT=7400 PROJECT/tmp/full
