@@ -78,7 +78,7 @@ pub fn Agenda.is_finished(self) -> Bool {
 }
 
 // Takes out the compound whose turn it is. Returns none as the sweep ends, and when none is left.
-pub fn Agenda.take_next(edit self, query: Query) -> Item? {
+pub inline fn Agenda.take_next(edit self, query: Query) -> Item? {
   proved require identical(query, @query)
   claim identical(@query, old @query)
   claim match result {

@@ -21,7 +21,11 @@ pub spec fn Candidate.is_under_way(self, query: Query) -> Bool {
 }
 
 // Returns none if the screen discards the compound.
-pub fn Candidate.screen(query: Query, take name: Name, compound: Frozen<Structure>) -> Candidate? {
+pub inline fn Candidate.screen(
+  query: Query,
+  take name: Name,
+  compound: Frozen<Structure>,
+) -> Candidate? {
   proved require identical(query.collection.compounds.get(name), some(compound))
   claim if result is some(candidate) {
     candidate.name == old name and candidate.comparison.steps == 0 and candidate.is_under_way(query)
