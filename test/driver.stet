@@ -24,7 +24,7 @@ pub fn stop_server(take server: exec.Child) {
   if exec.stop(server, :term, 10s) is not :exited(0) { panic("the server didn't stop cleanly") }
 }
 
-// A client that stays connected until it's dropped. For just one block, use `with_client`.
+// It owns its socket, and so stays connected until it's dropped. For one block, use `with_client`.
 pub type Client { socket: net.Conn, pub connection: listener.Connection }
 
 pub fn Client.new(port: net.Port) -> Client {
